@@ -1,0 +1,9 @@
+// Why a request was refused. The client gets "ERR" and the case's name.
+pub type Refusal =
+  | bad_line   // The line is malformed, or isn't a command of this role.
+  | denied     // The token isn't one of this role's.
+  | try_later  // The change may not have been saved, or there were too many wrong tokens.
+  | taken      // The ranker's name belongs to another team.
+  | too_many   // The team has used up its names for rankers.
+
+pub fn Refusal.line(self) -> Text { "ERR {@name}\n" }
