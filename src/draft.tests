@@ -1,4 +1,4 @@
-fn ranking(words: Str) -> List<ResultId> { words.words().filter_map(word => ResultId.of(word)) }
+import ./samples { ranking }
 
 // Shows the left ranker's picks as `<a`, and the right one's as `a>`.
 fn drafted(left: Str, right: Str, coins: [Side], limit: Size) -> Text {

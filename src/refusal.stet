@@ -5,5 +5,7 @@ pub type Refusal =
   | try_later  // The change may not have been saved, or there were too many wrong tokens.
   | taken      // The ranker's name belongs to another team.
   | too_many   // The team has used up its names for rankers.
+  | timed_out  // No ranker answered the search in time.
+  | not_shown  // The clicked result wasn't in that search's list.
 
 pub fn Refusal.line(self) -> Text { "ERR {@name}\n" }

@@ -1,0 +1,106 @@
+// One search's list and its clicks. Who picked what is private to this module, and only `outcome`
+// depends on it.
+import server/store
+import ./draft { Pick, Side }
+import ./refusal { Refusal }
+import ./terms { Limit, RankerName, Ranking, ResultId }
+
+// `ranking` is none if the ranker didn't answer in time.
+pub data Answer { ranker: RankerName, ranking: Ranking? }
+
+// A ranker is asked alone when it has no rival to meet.
+pub type Answers = alone(Answer) | rivals(left: Answer, right: Answer)
+
+pub data Rivals { left: RankerName, right: RankerName }
+
+pub type Verdict = won_by(Side) | tied | unclicked
+
+pub data Outcome { rivals: Rivals, verdict: Verdict }
+
+pub type Search {
+  picks: List<Pick>,
+  rivals: Rivals?,  // This is none if the search counts for nobody.
+  clicked: Set<ResultId> = Set(),
+}
+
+pub Search is store.Row
+
+// How many rankers answered in time.
+spec fn in_time(answers: Answers) -> Int {
+  match answers {
+    :alone(only) => if only.ranking is none { 0 } else { 1 }
+    :rivals(left, right) => [left, right].count(answer => answer.ranking is not none)
+  }
+}
+
+// `coins` has the winner of each round's toss.
+pub fn Search.new(answers: Answers, coins: [Side], limit: Limit) -> Search {
+  require limit <= 2 * coins.size
+
+  // One answer is enough for a list, and no result appears twice in it.
+  claim succeeds == (in_time(answers) > 0)
+  claim if succeeds { draft.has_no_repeats(result.picks) }
+
+  // A search counts only if both rankers answered in time, and then it counts for those two.
+  claim if succeeds { (result.outcome() is not none) == (in_time(answers) == 2) }
+  claim if succeeds and result.outcome() is some(outcome) and answers is :rivals(left, right) {
+    outcome.rivals == Rivals { left: left.ranker, right: right.ranker }
+  }
+
+  match answers {
+    :alone(only) => Search.uncontested(only.ranking, coins, limit)
+    :rivals(left, right) => match (left.ranking, right.ranking) {
+      (some(left_ranking), some(right_ranking)) => Search {
+        picks: draft.interleave(left_ranking, right_ranking, coins, limit),
+        rivals: Rivals { left: left.ranker, right: right.ranker },
+      }
+      else => Search.uncontested(left.ranking else right.ranking, coins, limit)
+    }
+  }
+}
+
+fn Search.uncontested(ranking: Ranking?, coins: [Side], limit: Limit) -> Search {
+  results = ranking else fail Refusal.timed_out
+  Search { picks: draft.interleave(results, [], coins, limit), rivals: none }
+}
+
+// The list, as the caller sees it.
+pub fn Search.results(self) -> List<ResultId> { @picks.map(pick => pick.id) }
+
+pub fn Search.click(edit self, id: ResultId) {
+  // Whether a click is accepted depends only on the list that the caller saw.
+  claim succeeds == (old self).results().has(id)
+
+  // An accepted click is remembered, and repeating it changes nothing.
+  claim every each: ResultId {
+    @clicked.has(each) == ((old @clicked).has(each) or (succeeds and each == id))
+  }
+
+  claim if (old @clicked).has(id) { @outcome() == (old self).outcome() }
+
+  // No click changes whom a search counts for.
+  claim @outcome()?.rivals == (old self).outcome()?.rivals
+
+  if not @picks.any(pick => pick.id == id) { fail Refusal.not_shown }
+  @clicked.add(id)
+}
+
+// Returns none if the search counts for nobody.
+pub fn Search.outcome(self) -> Outcome? { Outcome { rivals: try @rivals, verdict: @verdict() } }
+
+fn Search.verdict(self) -> Verdict {
+  // Nobody wins without a click on a pick of their own.
+  claim if result is :won_by(winner) {
+    any pick in @picks { pick.side == winner and @clicked.has(pick.id) }
+  }
+
+  (left, right) = (@credit(:left), @credit(:right))
+  if left > right { return :won_by(:left) }
+  if right > left { return :won_by(:right) }
+  if left == 0 { :unclicked } else { :tied }
+}
+
+// How many of this side's picks were clicked.
+fn Search.credit(self, side: Side) -> Size {
+  @picks.count(pick => pick.side == side and @clicked.has(pick.id))
+}

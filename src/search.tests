@@ -1,0 +1,54 @@
+import ./samples { answer, ranking, silence }
+
+fn search_of(answers: Answers) -> Search { Search(answers, [:left, :right], 4) }
+
+// In this search, the left ranker picks a and b, and the right one x and y.
+fn verdict_after(clicks: Str) -> Verdict? {
+  var search = search_of(:rivals(answer("old", "a b c"), answer("new", "a x y")))
+  expect search.results() == ranking("a x y b")
+  for id in ranking(clicks) { search.click(id) }
+
+  search.outcome()?.verdict
+}
+
+test "the ranker with more of its picks clicked wins" {
+  expect verdict_after("") == :unclicked
+  expect verdict_after("a") == :won_by(:left)
+  expect verdict_after("b x") == :tied
+  expect verdict_after("x a y") == :won_by(:right)
+}
+
+test "repeated clicks count once" {
+  expect verdict_after("a a a x") == :tied
+  expect verdict_after("a x a y a") == :won_by(:right)
+}
+
+test "a result that was ranked but not shown can't be clicked" {
+  expect verdict_after("c") fails :not_shown
+}
+
+test "with only one answer, the caller gets that ranker's list and the search counts for nobody" {
+  only = answer("old", "a a b c d e")
+  var search = search_of(
+    each(
+      Answers.alone(only),
+      Answers.rivals(only, silence("new")),
+      Answers.rivals(silence("new"), only),
+    )
+  )
+  expect search.results() == ranking("a b c d")
+
+  search.click("a")
+  expect search.outcome() is none
+}
+
+test "an empty answer isn't a timeout" {
+  var search = search_of(:rivals(answer("old", ""), answer("new", "x")))
+  search.click("x")
+  expect search.outcome()?.verdict == :won_by(:right)
+}
+
+test "with no answer, there's no list" {
+  expect search_of(:alone(silence("old"))) fails :timed_out
+  expect search_of(:rivals(silence("old"), silence("new"))) fails :timed_out
+}
