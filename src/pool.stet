@@ -1,0 +1,160 @@
+// The workers that are connected, and the jobs that they've been given. A worker is one connection
+// of a ranker, which may have several. None of this is saved.
+import shared_state { KeyQueue, SharedState, Table, Tx, Visitor }
+import tasks
+import ./terms { Query, RankerName, Ranking }
+
+const worker_changed = tasks.Notify.new()
+const job_ended = tasks.Notify.new()
+
+type WorkerId = distinct Int
+pub type JobId = distinct Int
+
+type Worker {
+  owed: KeyQueue<JobId> = KeyQueue(),    // The jobs that a search is still waiting for.
+  unsent: KeyQueue<JobId> = KeyQueue(),  // Those of them that haven't been written to its socket.
+}
+
+type Progress = waiting | answered(Ranking) | abandoned
+data Job { worker: WorkerId, query: Query, progress: Progress = :waiting }
+
+pub type Pool {
+  rankers: Table<RankerName, List<WorkerId>> = Table(),  // No list here is empty.
+  workers: Table<WorkerId, Worker> = Table(),
+  jobs: Table<JobId, Job> = Table(),
+  workers_joined: Int = 0,
+  jobs_given: Int = 0,
+}
+
+pub shared port Workers = SharedState<Pool>
+
+pub fn new() -> SharedState<Pool> { shared_state.new(Pool {}, Pool.visit_tables) }
+
+fn Pool.visit_tables(edit self, edit visitor: Visitor) {
+  @rankers.visit(edit visitor)
+  @workers.visit_with_rows(edit visitor, Worker.visit_tables)
+  @jobs.visit(edit visitor)
+}
+
+fn Worker.visit_tables(edit self, edit visitor: Visitor) {
+  @owed.visit(edit visitor)
+  @unsent.visit(edit visitor)
+}
+
+fn news_of(worker: WorkerId) -> tasks.Notify { worker_changed.derive(Int(worker)) }
+fn end_of(job: JobId) -> tasks.Notify { job_ended.derive(Int(job)) }
+
+pub fn connected_rankers() -> List<RankerName> {
+  shared_state.read(Workers, pool => pool.rankers.keys())
+}
+
+// ## Asking a ranker
+
+// However a search ends, its job is removed, and an answer that comes later finds nothing to fill.
+unique type Ticket { job: JobId } cleanup withdraw(job)
+
+// Returns none if the ranker didn't answer in time, or its worker left without answering.
+pub fn ask(ranker: RankerName, query: Query, timeout: Duration) -> Ranking? {
+  job = try shared_state.change(Workers, (pool, tx) => pool.assign(edit tx, ranker, query))
+  ticket = Ticket { job }
+  if not end_of(job).wait_until(timeout, () => ticket.progress() is not :waiting) { return none }
+  if ticket.progress() is :answered(ranking) { ranking } else { none }
+}
+
+fn Ticket.progress(self) -> Progress {
+  shared_state.read(Workers, pool => pool.jobs.at(@job).progress)
+}
+
+// Returns the ranker's least busy worker. Equals take turns, so that a stuck one can't get every
+// job.
+fn Pool.next_worker(edit self, ranker: RankerName) -> WorkerId? {
+  edit line = @rankers.get_to_edit(ranker) else return none
+  worker = line.remove(try line.find_min_by(id => @workers.at(id).owed.size()))
+  line.push(worker)
+  worker
+}
+
+fn Pool.assign(edit self, edit tx: Tx, ranker: RankerName, query: Query) -> JobId? {
+  worker = try @next_worker(ranker)
+  @jobs_given += 1
+  job = JobId(@jobs_given)
+  @jobs.put(job, Job { worker, query })
+  @workers.at_to_edit(worker).owed.push_back(job)
+  @workers.at_to_edit(worker).unsent.push_back(job)
+  tx.wake_all(news_of(worker))
+  job
+}
+
+fn withdraw(job: JobId) {
+  shared_state.change(Workers, (pool, tx) => {
+    id = pool.jobs.get(job)?.worker else return
+    pool.jobs.remove(job)
+    edit worker = pool.workers.get_to_edit(id) else return
+    worker.owed.remove(job)
+    worker.unsent.remove(job)
+    tx.wake_all(news_of(id))
+  })
+}
+
+// ## Working for a ranker
+
+// A worker's place in the pool, which it loses however its connection ends.
+pub unique type Seat { ranker: RankerName, worker: WorkerId } cleanup leave(ranker, worker)
+
+pub fn join(ranker: RankerName) -> Seat {
+  worker = shared_state.change(Workers, (pool, _) => {
+    pool.workers_joined += 1
+    id = WorkerId(pool.workers_joined)
+    pool.workers.put(id, Worker {})
+    pool.rankers.get_or_insert(ranker, []).push(id)
+    id
+  })
+
+  Seat { ranker, worker }
+}
+
+fn leave(ranker: RankerName, worker: WorkerId) {
+  shared_state.change(Workers, (pool, tx) => {
+    if not pool.workers.has(worker) { return }
+    for job in pool.workers.at(worker).owed.keys() { pool.end_job(edit tx, job, :abandoned) }
+
+    pool.workers.remove(worker)
+    pool.rankers.at_to_edit(ranker).retain(id => id != worker)
+    if pool.rankers.at(ranker).is_empty() { pool.rankers.remove(ranker) }
+  })
+}
+
+// This is woken when the worker is given a job, or a search stops waiting for one.
+pub fn Seat.news(self) -> tasks.Notify { news_of(@worker) }
+
+pub fn Seat.has_unsent_job(self) -> Bool {
+  shared_state.read(Workers, pool => not pool.workers.at(@worker).unsent.is_empty())
+}
+
+pub fn Seat.owes_answer(self) -> Bool {
+  shared_state.read(Workers, pool => not pool.workers.at(@worker).owed.is_empty())
+}
+
+pub fn Seat.take_unsent_job(self) -> (JobId, Query)? {
+  shared_state.change(Workers, (pool, _) => pool.take_unsent_job(@worker))
+}
+
+fn Pool.take_unsent_job(edit self, worker: WorkerId) -> (JobId, Query)? {
+  job = try @workers.at_to_edit(worker).unsent.pop_front()
+  (job, @jobs.at(job).query)
+}
+
+// An answer is ignored if it's late, it's a second one, or the job is another worker's.
+pub fn Seat.answer(self, job: JobId, ranking: Ranking) {
+  shared_state.change(Workers, (pool, tx) => {
+    if pool.workers.at(@worker).owed.has(job) { pool.end_job(edit tx, job, :answered(ranking)) }
+  })
+}
+
+fn Pool.end_job(edit self, edit tx: Tx, job: JobId, progress: Progress) {
+  @jobs.at_to_edit(job).progress = progress
+  edit worker = @workers.at_to_edit(@jobs.at(job).worker)
+  worker.owed.remove(job)
+  worker.unsent.remove(job)
+  tx.wake_all(end_of(job))
+}

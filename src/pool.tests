@@ -1,0 +1,76 @@
+import ./samples { ranking }
+
+with Workers = new()
+
+const query = Query { limit: 10, text: "red shoes" }
+
+// Asks the ranker "old" with a timeout of a second, while `work` plays its workers.
+fn ask_during(work: concurrent fn()) -> Ranking? {
+  (answer, _) = tasks.all(
+    () => ask("old", query, 1s),
+    () => {
+      _ = tasks.sleep(10ms)
+      work()
+    },
+  )
+  expect shared_state.read(Workers, pool => pool.jobs.is_empty())
+  answer
+}
+
+fn Seat.next_job(self) -> JobId { (@take_unsent_job() else panic("it has no job")).0 }
+
+test "only the first answer counts, and only from the worker that was asked" {
+  seat = join("old")
+  rival = join("new")
+  answer = ask_during(() => {
+    job = seat.next_job()
+    rival.answer(job, ranking("forged"))
+    seat.answer(job, ranking("first"))
+    seat.answer(job, ranking("second"))
+  })
+
+  expect answer == ranking("first")
+}
+
+test "a late answer isn't taken for this search's or the next one's" {
+  seat = join("old")
+  expect ask_during(() => {}) is none
+  expect not seat.has_unsent_job() and not seat.owes_answer()
+  expect ask_during(() => seat.answer(JobId(1), ranking("late"))) is none
+}
+
+test "a search stops waiting when its worker leaves" {
+  began = Clock.monotonic()
+  (_, answer) = tasks.all(
+    () => {
+      seat = join("old")
+      expect seat.news().wait_until(1s, () => seat.has_unsent_job())
+    },
+    () => {
+      _ = tasks.sleep(10ms)
+      ask("old", query, 1h)
+    },
+  )
+  expect answer is none
+  expect Clock.monotonic() - began < 1s
+  expect connected_rankers().is_empty()
+  expect ask("old", query, forever) is none
+}
+
+test "idle workers take turns, and a busy one is passed over" {
+  first = join("old")
+  second = join("old")
+  _ = ask_during(() => { expect first.has_unsent_job() })
+  _ = ask_during(() => { expect second.has_unsent_job() })
+
+  _ = ask_during(() => {
+    for _ in 0..2 {
+      _ = tasks.all(
+        () => ask("old", query, 100ms),
+        () => {
+          expect second.news().wait_until(50ms, () => second.has_unsent_job())
+        },
+      )
+    }
+  })
+}
