@@ -13,6 +13,8 @@ pub fn with_relay(scene: fn()) {
     settings: [
       "--listen",
       "127.0.0.1:8090",
+      "--timeout",
+      "2s",
       "RANKER_TOKENS=red:{red_token},blue:{blue_token}",
       "FRONTEND_TOKENS=site:{front_token}",
       "ENGINEER_TOKENS=ann:{engineer_token}",
@@ -32,4 +34,39 @@ pub fn send_last(connection: Str, line: Str) -> Text {
   reply = write_bytes(connection, "{line}\n", 10s)
   expect reply.is_closed()
   reply.bytes().utf8_lossy().trim_end()
+}
+
+// Sends text that gets no reply yet, and returns whatever arrives meanwhile.
+pub fn post(connection: Str, text: Str) -> Text {
+  write_bytes(connection, text, 50ms).bytes().utf8_lossy().trim_end()
+}
+
+pub fn receive(connection: Str, timeout: Duration = 10s) -> Text {
+  write_bytes(connection, "", timeout).bytes().utf8_lossy().trim_end()
+}
+
+// Signs in a front end on the connection "site", and each ranker on a connection of its name.
+pub fn connect(rankers: [Str]) {
+  expect send("site", "FRONTEND {front_token}") == "OK"
+  for name in rankers { expect send(name, "RANKER {red_token} {name}") == "OK" }
+}
+
+// Returns the job's number in a RANK line, or the search's id in a RESULTS line.
+pub fn id_in(line: Str) -> Text { line.words().get(1) else panic("the line has no id") }
+
+pub fn results_in(line: Str) -> Text {
+  expect line.starts_with("RESULTS ")
+  line.words().list()[2..].join(" ")
+}
+
+pub fn answer_next_job(ranker: Str, results: Str) {
+  expect post(ranker, "RANKED {id_in(receive(ranker))} {results}\n") == ""
+}
+
+// Searches for four results, with each of these rankers answering as given. Returns the reply.
+pub fn search(answers: [(Str, Str)]) -> Text {
+  expect post("site", "SEARCH 4 shoes\n") == ""
+  for (ranker, results) in answers { answer_next_job(ranker, results) }
+
+  receive("site")
 }

@@ -1,4 +1,4 @@
-// relay --listen HOST:PORT [--data DIR]
+// relay --listen HOST:PORT [--data DIR] [--timeout 200ms]
 //
 // Sends each search to two rankers, interleaves their results, and credits later clicks to decide
 // which is better. README.md describes the protocol.
@@ -9,21 +9,27 @@ import tasks
 import server/listener
 import server/saved_state
 import ./access { Tokens }
+import ./front_end { Timing }
+import ./pool { Workers }
 import ./state { database }
 import ./talk
 
+type Wait = Duration where it > 0s, "has to be more than zero"
+
 data Options is cli.Cli {
-  listen: net.Address,  // where rankers, front ends and engineers connect
-  data: cli.File?,      // the folder for saved data (data by default)
+  listen: net.Address,    // where rankers, front ends and engineers connect
+  data: cli.File?,        // the folder for saved data (data by default)
+  timeout: Wait = 200ms,  // how long a search waits for its rankers
 }
 
 fn serve(options: Options, tokens: Tokens) {
+  timing = Timing { ranker_timeout: options.timeout }
   has_listened = listener.serve(
     options.listen.host,
     options.listen.port,
     talk.options,
     port => Console.line("listening on {options.listen.line_with_port(port)}"),
-    connection => talk.handle_connection(edit connection, tokens),
+    connection => talk.handle_connection(edit connection, tokens, timing),
     talk.send_goodbye,
   )
   if not has_listened { tasks.quit(1) }
@@ -36,7 +42,7 @@ fn main() {
   options = cli.read<Options>("relay")
   tokens = access.read_tokens()
   folder: Path = options.data?.path() else "data"
-  with saved_state.Store = database.open_in(folder) {
+  with saved_state.Store = database.open_in(folder), Workers = pool.new() {
     database.upkeep().run(() => serve(options, tokens))
   }
 }

@@ -1,7 +1,10 @@
 // These tests run the real main on a simulated network, disk and clock.
 import tasks
-import server/scenarios { checkpoint, power_loss, send_sigterm, start }
-import ./clients { blue_token, front_token, red_token, send, send_last, with_relay }
+import server/scenarios { checkpoint, close, power_loss, send_sigterm, start, wait }
+import ./clients {
+  answer_next_job, blue_token, connect, front_token, id_in, post, receive, red_token, results_in,
+  search, send, send_last, with_relay,
+}
 
 with scenarios
 
@@ -14,7 +17,8 @@ test "a connection has to begin with a greeting and a token for its role" {
     expect send_last("c", "RANKER {"x".repeat(2_000)} old") == "ERR bad_line"
     expect send_last("d", "RANKER guess old") == "ERR denied"
     expect send_last("e", "RANKER {front_token} old") == "ERR denied"
-    expect send("f", "RANKER {red_token} old") == "OK"
+    expect send_last("f", "FRONTEND {red_token}") == "ERR denied"
+    expect send("g", "RANKER {red_token} old") == "OK"
   })
 }
 
@@ -44,5 +48,76 @@ test "the relay won't start if a front end's token has another role" {
     since = checkpoint()
     start(["{each("RANKER_TOKENS", "ENGINEER_TOKENS")}=spy:{front_token}"])
     expect since.exit_codes() == [2]
+  })
+}
+
+// ## Searching
+
+test "a search goes to two rankers, and each picks once in every round" {
+  with_relay(() => {
+    connect(["old", "new"])
+    expect post("site", "SEARCH 4 crème  brûlée\n") == ""
+    for (ranker, results) in [("old", "a1 a2 a3"), ("new", "b1 b2 b3")] {
+      job = receive(ranker)
+      expect job == "RANK {id_in(job)} 4 crème  brûlée"
+      expect post(ranker, "RANKED {id_in(job)} {results}\n") == ""
+    }
+
+    expect results_in(receive("site")) is "a1 b1 a2 b2" | "a1 b1 b2 a2" | "b1 a1 a2 b2"
+      | "b1 a1 b2 a2"
+  })
+}
+
+test "a search makes do with one ranker, but not with none" {
+  with_relay(() => {
+    connect([])
+    expect send("site", "SEARCH 4 shoes") == "ERR no_rankers"
+
+    expect send("old", "RANKER {red_token} old") == "OK"
+    expect results_in(search([("old", "a b a c d e")])) == "a b c d"
+
+    expect send("new", "RANKER {red_token} new") == "OK"
+    expect results_in(search([("new", "x y")])) == "x y"
+    expect search([]) == "ERR timed_out"
+  })
+}
+
+test "a search doesn't wait for a worker that has left, or has sent a malformed answer" {
+  with_relay(() => {
+    connect(["old", "new"])
+    expect post("site", "SEARCH 4 shoes\n") == ""
+    answer_next_job("old", "a b")
+    job = id_in(receive("new"))
+    if each(true, false) {
+      close("new")
+    } else {
+      expect send_last("new", "RANKED {job} x é") == "ERR bad_line"
+    }
+
+    expect results_in(receive("site", 100ms)) == "a b"
+  })
+}
+
+test "clients stay connected through a quiet night" {
+  with_relay(() => {
+    connect(["old"])
+    wait(8h)
+    expect results_in(search([("old", "a")])) == "a"
+  })
+}
+
+test "a shutdown lets a search finish, and doesn't wait for idle clients" {
+  with_relay(() => {
+    connect(["old"])
+    expect post("site", "SEARCH 4 shoes\n") == ""
+    since = checkpoint()
+    _ = tasks.all(send_sigterm, () => {
+      wait(200ms)
+      answer_next_job("old", "a b")
+    })
+
+    expect since.exit_codes() == [0]
+    expect checkpoint().at - since.at < 1_000
+    expect results_in(receive("site")) == "a b"
   })
 }

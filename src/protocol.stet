@@ -1,12 +1,53 @@
-// Parses the lines that clients send. Each parser returns none for a malformed line.
-import ./terms { RankerName }
+// The lines of the protocol, which README.md describes. Each parser returns none for a malformed
+// line.
+import ./pool { JobId }
+import ./terms { Limit, Query, QueryText, RankerName, Ranking, ResultId }
+
+pub const max_greeting_size = 1_024
+pub const max_line_size = 32 << 10  // The longest ranking fits in this.
 
 // The first line of a connection.
-pub type Greeting = | ranker(token: Text, name: RankerName)
+pub type Greeting = ranker(token: Text, name: RankerName) | front_end(token: Text)
+
+pub type FrontEndRequest = | search(Query)
+
+pub data Ranked { job: JobId, ranking: Ranking }
 
 pub fn parse_greeting(line: [u8]) -> Greeting? {
   match (try line.utf8()).words().list() {
     ["RANKER", token, name] => :ranker(token, try RankerName.of(name))
+    ["FRONTEND", token] => :front_end(token)
     else => none
   }
+}
+
+pub fn parse_front_end_request(line: [u8]) -> FrontEndRequest? {
+  (command, arguments) = (try line.utf8()).cut(' ')
+  match command {
+    "SEARCH" => :search(try parse_query(try arguments))
+    else => none
+  }
+}
+
+fn parse_query(arguments: Str) -> Query? {
+  (limit, text) = arguments.cut(' ')
+  Query { limit: try Limit.of(try limit.parse_digits(10)), text: try QueryText.of(try text) }
+}
+
+pub fn parse_ranked(line: [u8]) -> Ranked? {
+  words = (try line.utf8()).words().list()
+  ["RANKED", job, ..] = words else return none
+
+  var results = List<ResultId>()
+  for word in words[2..] { results.push(try ResultId.of(word)) }
+
+  Ranked { job: JobId(try job.parse_digits(10)), ranking: try Ranking.of(results) }
+}
+
+// A search that wasn't saved has no id.
+pub fn results_line(search_id: Text?, results: [ResultId]) -> Text {
+  var line = "RESULTS {search_id else "-"}"
+  for id in results { line.add(" {id}") }
+
+  line + "\n"
 }

@@ -1,11 +1,12 @@
 // Why a request was refused. The client gets "ERR" and the case's name.
 pub type Refusal =
-  | bad_line   // The line is malformed, or isn't a command of this role.
-  | denied     // The token isn't one of this role's.
-  | try_later  // The change may not have been saved, or there were too many wrong tokens.
-  | taken      // The ranker's name belongs to another team.
-  | too_many   // The team has used up its names for rankers.
-  | timed_out  // No ranker answered the search in time.
-  | not_shown  // The clicked result wasn't in that search's list.
+  | bad_line    // The line is malformed, or isn't a command of this role.
+  | denied      // The token isn't one of this role's.
+  | try_later   // The change may not have been saved, or there were too many wrong tokens.
+  | taken       // The ranker's name belongs to another team.
+  | too_many    // The team has used up its names for rankers.
+  | no_rankers  // No ranker is connected to answer the search.
+  | timed_out   // No ranker answered the search in time.
+  | not_shown   // The clicked result wasn't in that search's list.
 
 pub fn Refusal.line(self) -> Text { "ERR {@name}\n" }

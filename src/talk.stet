@@ -2,33 +2,40 @@
 import net
 import server/listener
 import ./access { Tokens }
+import ./front_end { Timing }
 import ./protocol
 import ./refusal { Refusal }
-import ./state
-
-const max_greeting_size = 1_024
+import ./worker
 
 pub const options: listener.Options = listener.Options {
   read_timeout: 30s,
   shutdown_timeout: 4s,
   files_per_connection: 0,
+  memory_per_connection: 8 * protocol.max_line_size,
 }
 
-pub fn handle_connection(edit connection: listener.Connection, tokens: Tokens) {
-  serve_role(edit connection, tokens) catch Refusal(refusal) { connection.send(refusal.line()) }
+pub fn handle_connection(edit connection: listener.Connection, tokens: Tokens, timing: Timing) {
+  serve_role(edit connection, tokens, timing) catch Refusal(refusal) {
+    connection.send(refusal.line())
+  }
 }
 
 // A refusal that reaches this far ends the connection.
-fn serve_role(edit connection: listener.Connection, tokens: Tokens) {
+fn serve_role(edit connection: listener.Connection, tokens: Tokens, timing: Timing) {
   connection.mark_idle()
-  line = connection.read_line(max_greeting_size)
+  line = connection.read_line(protocol.max_greeting_size)
   greeting = protocol.parse_greeting(line) else fail Refusal.bad_line
 
+  // Clients keep their connections open through quiet times. TCP keepalive drops a dead one.
+  connection.idle_timeout = forever
   match greeting {
     :ranker(token, name) => {
       team = tokens.verify(connection.socket, :ranker, token)
-      state.save((saved, _) => saved.enroll(name, team))
-      connection.send("OK\n")
+      worker.serve(edit connection, name, team)
+    }
+    :front_end(token) => {
+      _ = tokens.verify(connection.socket, :front_end, token)
+      front_end.serve(edit connection, timing)
     }
   }
 }

@@ -1,0 +1,54 @@
+// Serves a front end's searches, one at a time on each connection.
+import tasks
+import server/listener
+import ./draft { Side }
+import ./matchmaking
+import ./pool
+import ./protocol { FrontEndRequest }
+import ./refusal { Refusal }
+import ./search { Answer, Answers, Search }
+import ./terms { Query, RankerName }
+
+pub data Timing { ranker_timeout: Duration }
+
+pub fn serve(edit connection: listener.Connection, timing: Timing) {
+  connection.send("OK\n")
+  loop {
+    connection.mark_idle()
+    line = connection.read_line(protocol.max_line_size)
+    request = protocol.parse_front_end_request(line) else fail Refusal.bad_line
+    reply = respond(request, timing) catch refusal { refusal.line() }
+    connection.send(reply)
+    connection.flush()  // Otherwise this reply could wait for the next search's rankers.
+  }
+}
+
+fn respond(request: FrontEndRequest, timing: Timing) -> Text {
+  match request {
+    :search(query) => {
+      answers = ask_rankers(query, timing.ranker_timeout)
+      search = Search(answers, toss_coins(query.limit.ceil_div(2)), query.limit)
+      protocol.results_line(none, search.results())
+    }
+  }
+}
+
+fn ask_rankers(query: Query, timeout: Duration) -> Answers {
+  match pool.connected_rankers()[..] {
+    [] => fail Refusal.no_rankers
+    [only] => :alone(ask(only, query, timeout))
+    contenders => {
+      rivals = matchmaking.choose_rivals(contenders)
+      (left, right) =
+        tasks.all(() => ask(rivals.left, query, timeout), () => ask(rivals.right, query, timeout))
+      :rivals(left, right)
+    }
+  }
+}
+
+fn ask(ranker: RankerName, query: Query, timeout: Duration) -> Answer {
+  Answer { ranker, ranking: pool.ask(ranker, query, timeout) }
+}
+
+// These have to be unpredictable, since a caller who knew them would know who picked what.
+fn toss_coins(rounds: Size) -> List<Side> { List.filled_by(rounds, _ => Side.all[Random.below(2)]) }
