@@ -7,6 +7,8 @@ pub const blue_token = "blue-team-0123456789"
 pub const front_token = "front-end-0123456789"
 pub const engineer_token = "engineer-0123456789"
 
+pub const click_window = 2m
+
 pub fn with_relay(scene: fn()) {
   scenarios.run(
     main.main,
@@ -15,6 +17,8 @@ pub fn with_relay(scene: fn()) {
       "127.0.0.1:8090",
       "--timeout",
       "2s",
+      "--click-window",
+      "{click_window}",
       "RANKER_TOKENS=red:{red_token},blue:{blue_token}",
       "FRONTEND_TOKENS=site:{front_token}",
       "ENGINEER_TOKENS=ann:{engineer_token}",

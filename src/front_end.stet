@@ -1,4 +1,4 @@
-// Serves a front end's searches, one at a time on each connection.
+// Serves a front end's searches and clicks, one at a time on each connection.
 import tasks
 import server/listener
 import ./draft { Side }
@@ -7,9 +7,10 @@ import ./pool
 import ./protocol { FrontEndRequest }
 import ./refusal { Refusal }
 import ./search { Answer, Answers, Search }
+import ./state
 import ./terms { Query, RankerName }
 
-pub data Timing { ranker_timeout: Duration }
+pub data Timing { ranker_timeout: Duration, click_window: Duration }
 
 pub fn serve(edit connection: listener.Connection, timing: Timing) {
   connection.send("OK\n")
@@ -25,11 +26,29 @@ pub fn serve(edit connection: listener.Connection, timing: Timing) {
 
 fn respond(request: FrontEndRequest, timing: Timing) -> Text {
   match request {
-    :search(query) => {
-      answers = ask_rankers(query, timing.ranker_timeout)
-      search = Search(answers, toss_coins(query.limit.ceil_div(2)), query.limit)
-      protocol.results_line(none, search.results())
+    :search(query) => run_search(query, timing)
+    :click(search_id, id) => {
+      state.save((saved, tx) => saved.click(search_id, id, tx.now))
+      "OK\n"
     }
+  }
+}
+
+fn run_search(query: Query, timing: Timing) -> Text {
+  answers = ask_rankers(query, timing.ranker_timeout)
+  search = Search(answers, toss_coins(query.limit.ceil_div(2)), query.limit)
+  protocol.results_line(open_for_clicks(search, timing.click_window), search.results())
+}
+
+// Returns the search's id, or none if it couldn't be saved. People still get their results then,
+// since those matter more than the experiment.
+fn open_for_clicks(search: Search, window: Duration) -> Text? {
+  state.save((saved, tx) => {
+    search_id = tx.new_id()
+    saved.open_search(search_id, search, tx.now + window)
+    search_id
+  }) catch _ {
+    none
   }
 }
 

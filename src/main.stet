@@ -1,4 +1,4 @@
-// relay --listen HOST:PORT [--data DIR] [--timeout 200ms]
+// relay --listen HOST:PORT [--data DIR] [--timeout 200ms] [--click-window 10m]
 //
 // Sends each search to two rankers, interleaves their results, and credits later clicks to decide
 // which is better. README.md describes the protocol.
@@ -17,13 +17,14 @@ import ./talk
 type Wait = Duration where it > 0s, "has to be more than zero"
 
 data Options is cli.Cli {
-  listen: net.Address,    // where rankers, front ends and engineers connect
-  data: cli.File?,        // the folder for saved data (data by default)
-  timeout: Wait = 200ms,  // how long a search waits for its rankers
+  listen: net.Address,       // where rankers, front ends and engineers connect
+  data: cli.File?,           // the folder for saved data (data by default)
+  timeout: Wait = 200ms,     // how long a search waits for its rankers
+  click_window: Wait = 10m,  // how long a search takes clicks
 }
 
 fn serve(options: Options, tokens: Tokens) {
-  timing = Timing { ranker_timeout: options.timeout }
+  timing = Timing { ranker_timeout: options.timeout, click_window: options.click_window }
   has_listened = listener.serve(
     options.listen.host,
     options.listen.port,

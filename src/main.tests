@@ -1,9 +1,9 @@
 // These tests run the real main on a simulated network, disk and clock.
 import tasks
-import server/scenarios { checkpoint, close, power_loss, send_sigterm, start, wait }
+import server/scenarios { checkpoint, close, power_loss, send_sigterm, set_disk_fault, start, wait }
 import ./clients {
-  answer_next_job, blue_token, connect, front_token, id_in, post, receive, red_token, results_in,
-  search, send, send_last, with_relay,
+  answer_next_job, blue_token, click_window, connect, front_token, id_in, post, receive, red_token,
+  results_in, search, send, send_last, with_relay,
 }
 
 with scenarios
@@ -119,5 +119,63 @@ test "a shutdown lets a search finish, and doesn't wait for idle clients" {
     expect since.exit_codes() == [0]
     expect checkpoint().at - since.at < 1_000
     expect results_in(receive("site")) == "a b"
+  })
+}
+
+// ## Clicking
+
+test "a click needs an open search, and a result that it showed" {
+  with_relay(() => {
+    connect(["old", "new"])
+    id = id_in(search([("old", "a b c"), ("new", "x y z")]))
+    expect send("site", "CLICK {id} a") == "OK"
+    expect send("site", "CLICK {id} c") == "ERR not_shown"
+    expect send("site", "CLICK {"0".repeat(20_000)} a") == "ERR expired"
+
+    wait(click_window)
+    expect send("site", "CLICK {id} a") == "ERR expired"
+  })
+}
+
+test "the caller's replies are the same whoever picked a result, and whether or not it counts" {
+  with_relay(() => {
+    connect(["old", "new"])
+    answers: List<(Str, Str)> = match each(0..3) {
+      0 => [("old", "a b"), ("new", "")]
+      1 => [("old", ""), ("new", "a b")]
+      else => [("new", "a b")]
+    }
+
+    reply = search(answers)
+    id = id_in(reply)
+    expect id.size == 32 and reply == "RESULTS {id} a b"
+    for _ in 0..2 { expect send("site", "CLICK {id} a") == "OK" }
+  })
+}
+
+test "searches go on without an id while the disk is full" {
+  with_relay(() => {
+    connect(["old"])
+    set_disk_fault(:full)
+    expect search([("old", "a b")]) == "RESULTS - a b"
+
+    set_disk_fault(:ok)
+    wait(1m)
+    expect send("site", "CLICK - a") == "ERR expired"
+    expect send("site", "CLICK {id_in(search([("old", "a b")]))} a") == "OK"
+  })
+}
+
+test "a search waits for a slow disk, so that its id survives a power failure" {
+  with_relay(() => {
+    connect(["old"])
+    set_disk_fault(:slow(30s))
+    expect search([("old", "a b")]) == ""
+    set_disk_fault(:ok)
+    id = id_in(receive("site", 30s))
+
+    power_loss()
+    start([])
+    expect send("after", "FRONTEND {front_token}\nCLICK {id} a") == "OK\nOK"
   })
 }

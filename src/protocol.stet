@@ -9,7 +9,7 @@ pub const max_line_size = 32 << 10  // The longest ranking fits in this.
 // The first line of a connection.
 pub type Greeting = ranker(token: Text, name: RankerName) | front_end(token: Text)
 
-pub type FrontEndRequest = | search(Query)
+pub type FrontEndRequest = search(Query) | click(search_id: Text, id: ResultId)
 
 pub data Ranked { job: JobId, ranking: Ranking }
 
@@ -25,6 +25,10 @@ pub fn parse_front_end_request(line: [u8]) -> FrontEndRequest? {
   (command, arguments) = (try line.utf8()).cut(' ')
   match command {
     "SEARCH" => :search(try parse_query(try arguments))
+    "CLICK" => match (try arguments).words().list() {
+      [search_id, id] => :click(search_id, try ResultId.of(id))
+      else => none
+    }
     else => none
   }
 }

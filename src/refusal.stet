@@ -7,6 +7,7 @@ pub type Refusal =
   | too_many    // The team has used up its names for rankers.
   | no_rankers  // No ranker is connected to answer the search.
   | timed_out   // No ranker answered the search in time.
+  | expired     // The search's click window has closed, or there never was such a search.
   | not_shown   // The clicked result wasn't in that search's list.
 
 pub fn Refusal.line(self) -> Text { "ERR {@name}\n" }

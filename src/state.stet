@@ -4,7 +4,8 @@ import server/rules
 import server/saved_state
 import server/store
 import ./refusal { Refusal }
-import ./terms { RankerName }
+import ./search { Search }
+import ./terms { RankerName, ResultId }
 
 const max_rankers_per_team = 10_000
 
@@ -17,8 +18,12 @@ RankerIndexes is store.Indexes<RankerName, Ranker> {
   fn add_keys(edit self, _name: RankerName, ranker: Ranker) { @team.add(ranker.team) }
 }
 
+// A search takes clicks until `closes_at`.
+data OpenSearch { search: Search, closes_at: Moment }
+
 pub type State {
   rankers: store.Table<RankerName, Ranker, store.InMemory, RankerIndexes> = store.Table(),
+  searches: store.Table<Text, OpenSearch> = store.Table(),
 }
 
 pub State is store.Tables
@@ -55,4 +60,17 @@ pub fn State.enroll(edit self, name: RankerName, team: Str) {
 
   if @rankers.count_by(it => it.team, team) >= max_rankers_per_team { fail Refusal.too_many }
   @rankers.insert(name, Ranker { team })
+}
+
+// ## Searches
+
+pub fn State.open_search(edit self, search_id: Str, search: Search, closes_at: Moment) {
+  @searches.insert(search_id, OpenSearch { search, closes_at })
+}
+
+pub fn State.click(edit self, search_id: Str, id: ResultId, now: Moment) {
+  var open = @searches.get(search_id) else fail Refusal.expired
+  if now >= open.closes_at { fail Refusal.expired }
+  open.search.click(id)
+  @searches.put(search_id, open)
 }
