@@ -1,5 +1,5 @@
 // Helpers for the tests that run the real main on a simulated network, disk and clock.
-import server/scenarios { write_bytes }
+import server/scenarios { close, write_bytes }
 import ./main
 
 pub const red_token = "red-team-0123456789"
@@ -73,4 +73,12 @@ pub fn search(answers: [(Str, Str)]) -> Text {
   for (ranker, results) in answers { answer_next_job(ranker, results) }
 
   receive("site")
+}
+
+// Makes one request as an engineer.
+pub fn report(request: Str) -> Text {
+  expect send("engineer", "ENGINEER {engineer_token}") == "OK"
+  reply = send("engineer", request)
+  close("engineer")
+  reply
 }

@@ -11,6 +11,7 @@ import server/saved_state
 import ./access { Tokens }
 import ./front_end { Timing }
 import ./pool { Workers }
+import ./referee
 import ./state { database }
 import ./talk
 
@@ -32,6 +33,7 @@ fn serve(options: Options, tokens: Tokens) {
     port => Console.line("listening on {options.listen.line_with_port(port)}"),
     connection => talk.handle_connection(edit connection, tokens, timing),
     talk.send_goodbye,
+    background: referee.run,
   )
   if not has_listened { tasks.quit(1) }
 }

@@ -3,7 +3,7 @@ import tasks
 import server/scenarios { checkpoint, close, power_loss, send_sigterm, set_disk_fault, start, wait }
 import ./clients {
   answer_next_job, blue_token, click_window, connect, front_token, id_in, post, receive, red_token,
-  results_in, search, send, send_last, with_relay,
+  report, results_in, search, send, send_last, with_relay,
 }
 
 with scenarios
@@ -177,5 +177,85 @@ test "a search waits for a slow disk, so that its id survives a power failure" {
     power_loss()
     start([])
     expect send("after", "FRONTEND {front_token}\nCLICK {id} a") == "OK\nOK"
+  })
+}
+
+// ## Tallying
+
+const both_answer: [(Str, Str)] = [("old", "a b"), ("new", "x y")]
+
+fn search_and_click(answers: [(Str, Str)], clicks: Str) {
+  id = id_in(search(answers))
+  for clicked in clicks.words() { expect send("site", "CLICK {id} {clicked}") == "OK" }
+}
+
+fn wait_for_tallies() { wait(click_window + 2s) }
+
+test "searches are tallied when their windows close, and repeated clicks count once" {
+  with_relay(() => {
+    connect(["old", "new"])
+    for clicks in ["x", "a a a x y", "b", "a x x", ""] { search_and_click(both_answer, clicks) }
+    expect report("CONTESTS new") == "OK 0"
+
+    wait_for_tallies()
+    expect report("CONTESTS new") == "OK 1\nold wins=2 losses=1 ties=1 unclicked=1"
+    expect report("CONTESTS old") == "OK 1\nnew wins=1 losses=2 ties=1 unclicked=1"
+    expect report("CONTESTS other") == "ERR unknown"
+  })
+}
+
+test "a search on which either ranker timed out counts for neither, even if it answers later" {
+  with_relay(() => {
+    connect(["old", "new"])
+    (quick, slow) = each(("old", "new"), ("new", "old"))
+    id = id_in(search([(quick, "a b")]))
+    answer_next_job(slow, "x y")
+    expect send("site", "CLICK {id} a") == "OK"
+    expect send("site", "CLICK {id} x") == "ERR not_shown"
+
+    wait_for_tallies()
+    expect report("CONTESTS {quick}") == "OK 0"
+  })
+}
+
+test "a front end can't read the tallies" {
+  with_relay(() => {
+    connect(["old"])
+    expect send_last("site", "CONTESTS old") == "ERR bad_line"
+    expect send_last("spy", "ENGINEER {front_token}") == "ERR denied"
+  })
+}
+
+test "clicks that arrive at once are all kept, and each counts once" {
+  with_relay(() => {
+    connect(["old", "new"])
+    id = id_in(search(both_answer))
+    clicks = ["a", "a", "x", "y"]
+    for i in 0..4 { expect send("site-{i}", "FRONTEND {front_token}") == "OK" }
+
+    replies =
+      simulate(only: [], () => tasks.map_index(4, i => send("site-{i}", "CLICK {id} {clicks[i]}")))
+    expect replies.all(reply => reply == "OK")
+
+    wait_for_tallies()
+    expect report("CONTESTS new") == "OK 1\nold wins=1 losses=0 ties=0 unclicked=0"
+  })
+}
+
+test "whatever fails, a search is tallied once, with every click that was confirmed" {
+  with_relay(() => {
+    connect(["old", "new"])
+    id = id_in(search(both_answer))
+    reply = simulate(() => {
+      confirmation = send("site", "CLICK {id} x")
+      wait_for_tallies()
+      confirmation
+    })
+
+    wait_for_tallies()
+    listing = report("CONTESTS new")
+    was_kept = listing == "OK 1\nold wins=1 losses=0 ties=0 unclicked=0"
+    was_dropped = listing == "OK 1\nold wins=0 losses=0 ties=0 unclicked=1"
+    expect was_kept or (was_dropped and reply != "OK")
   })
 }

@@ -1,15 +1,20 @@
 // The lines of the protocol, which README.md describes. Each parser returns none for a malformed
 // line.
 import ./pool { JobId }
+import ./tally { Tally }
 import ./terms { Limit, Query, QueryText, RankerName, Ranking, ResultId }
 
 pub const max_greeting_size = 1_024
 pub const max_line_size = 32 << 10  // The longest ranking fits in this.
 
 // The first line of a connection.
-pub type Greeting = ranker(token: Text, name: RankerName) | front_end(token: Text)
+pub type Greeting =
+  | ranker(token: Text, name: RankerName)
+  | front_end(token: Text)
+  | engineer(token: Text)
 
 pub type FrontEndRequest = search(Query) | click(search_id: Text, id: ResultId)
+pub type EngineerRequest = | contests(RankerName)
 
 pub data Ranked { job: JobId, ranking: Ranking }
 
@@ -17,6 +22,7 @@ pub fn parse_greeting(line: [u8]) -> Greeting? {
   match (try line.utf8()).words().list() {
     ["RANKER", token, name] => :ranker(token, try RankerName.of(name))
     ["FRONTEND", token] => :front_end(token)
+    ["ENGINEER", token] => :engineer(token)
     else => none
   }
 }
@@ -38,6 +44,13 @@ fn parse_query(arguments: Str) -> Query? {
   Query { limit: try Limit.of(try limit.parse_digits(10)), text: try QueryText.of(try text) }
 }
 
+pub fn parse_engineer_request(line: [u8]) -> EngineerRequest? {
+  match (try line.utf8()).words().list() {
+    ["CONTESTS", name] => :contests(try RankerName.of(name))
+    else => none
+  }
+}
+
 pub fn parse_ranked(line: [u8]) -> Ranked? {
   words = (try line.utf8()).words().list()
   ["RANKED", job, ..] = words else return none
@@ -54,4 +67,10 @@ pub fn results_line(search_id: Text?, results: [ResultId]) -> Text {
   for id in results { line.add(" {id}") }
 
   line + "\n"
+}
+
+pub fn listing(rows: [Text]) -> Text { "OK {rows.size}\n" + rows.map(row => "{row}\n").join("") }
+
+pub fn contest_row(rival: RankerName, tally: Tally) -> Text {
+  "{rival} wins={tally.wins} losses={tally.losses} ties={tally.ties} unclicked={tally.unclicked}"
 }

@@ -33,8 +33,9 @@ test "a ranking has up to 100 results of up to 256 bytes" {
 }
 
 test "no line makes a parser panic" (rest: List<u8>) {
-  for command in ["", "RANKER t ", "SEARCH ", "SEARCH 5 ", "RANKED ", "RANKED 1 "] {
+  for command in ["", "RANKER t ", "SEARCH ", "SEARCH 5 ", "RANKED ", "RANKED 1 ", "CONTESTS "] {
     line = concat([command, rest])
-    _ = (parse_greeting(line), parse_front_end_request(line), parse_ranked(line))
+    _ = (parse_greeting(line), parse_ranked(line))
+    _ = (parse_front_end_request(line), parse_engineer_request(line))
   }
 }

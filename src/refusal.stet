@@ -9,5 +9,6 @@ pub type Refusal =
   | timed_out   // No ranker answered the search in time.
   | expired     // The search's click window has closed, or there never was such a search.
   | not_shown   // The clicked result wasn't in that search's list.
+  | unknown     // No ranker has ever had that name.
 
 pub fn Refusal.line(self) -> Text { "ERR {@name}\n" }

@@ -4,7 +4,8 @@ import server/rules
 import server/saved_state
 import server/store
 import ./refusal { Refusal }
-import ./search { Search }
+import ./search { Outcome, Search }
+import ./tally { Tally }
 import ./terms { RankerName, ResultId }
 
 const max_rankers_per_team = 10_000
@@ -21,9 +22,18 @@ RankerIndexes is store.Indexes<RankerName, Ranker> {
 // A search takes clicks until `closes_at`.
 data OpenSearch { search: Search, closes_at: Moment }
 
+data SearchIndexes { closes_at: store.Index<Moment> }
+
+SearchIndexes is store.Indexes<Text, OpenSearch> {
+  fn add_keys(edit self, _id: Text, open: OpenSearch) { @closes_at.add(open.closes_at) }
+}
+
 pub type State {
   rankers: store.Table<RankerName, Ranker, store.InMemory, RankerIndexes> = store.Table(),
-  searches: store.Table<Text, OpenSearch> = store.Table(),
+  searches: store.Table<Text, OpenSearch, store.InMemory, SearchIndexes> = store.Table(),
+
+  // A key is a ranker and then its rival, so each contest has two rows.
+  tallies: store.Table<(RankerName, RankerName), Tally> = store.Table(),
 }
 
 pub State is store.Tables
@@ -38,7 +48,27 @@ pub State is saved_state.Stored {
       (_, earlier, later) => earlier is none or earlier?.team == later?.team,
     )
     tx.guard_rule("a ranker stays with its team", teams_are_fixed)
+
+    tallied = after.tallies.total_change(before.tallies, tally => tally.searches())
+    is_tallied_once = tallied == 2 * counted_searches_closed(before, after)
+    tx.guard_rule("a search that counts is tallied once for each rival", is_tallied_once)
+
+    rivals_agree = after.tallies.all_changes(
+      before.tallies,
+      ((name, rival), _, _) => after.tally(name, rival) == after.tally(rival, name).reversed(),
+    )
+    tx.guard_rule("one ranker's wins are its rival's losses", rivals_agree)
   }
+}
+
+fn counted_searches_closed(before: State, after: State) -> Int {
+  var closed = 0
+  _ = after.searches.all_changes(before.searches, (_, earlier, later) => {
+    if later is none and earlier is some(open) and open.search.outcome() is not none { closed += 1 }
+    true
+  })
+
+  closed
 }
 
 // Makes one change, and waits until it's on disk. After `:try_later` it may or may not be.
@@ -73,4 +103,33 @@ pub fn State.click(edit self, search_id: Str, id: ResultId, now: Moment) {
   if now >= open.closes_at { fail Refusal.expired }
   open.search.click(id)
   @searches.put(search_id, open)
+}
+
+// Returns the ids of up to `limit` searches whose windows have closed.
+pub fn State.due_searches(self, now: Moment, limit: Size) -> List<Text> {
+  @searches.all_by(it => it.closes_at).through(now).limit(limit).keys()
+}
+
+// A search is tallied only now, since until its last click the verdict could still change.
+pub fn State.close_search(edit self, search_id: Str) {
+  open = @searches.get(search_id) else panic("only an open search can be closed")
+  @searches.remove(search_id)
+
+  Outcome { rivals, verdict } = open.search.outcome() else return
+  var tally = @tally(rivals.left, rivals.right)
+  tally.record(verdict)
+  @tallies.put((rivals.left, rivals.right), tally)
+  @tallies.put((rivals.right, rivals.left), tally.reversed())
+}
+
+// ## Contests
+
+pub fn State.tally(self, name: RankerName, rival: RankerName) -> Tally {
+  @tallies.get((name, rival)) else Tally {}
+}
+
+// Returns the rankers that this one has a tally against, in order of name.
+pub fn State.rivals_of(self, name: RankerName) -> List<RankerName> {
+  if not @rankers.has(name) { fail Refusal.unknown }
+  @tallies.all().under(name).keys().map(((_, rival)) => rival)
 }

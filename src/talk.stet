@@ -2,6 +2,7 @@
 import net
 import server/listener
 import ./access { Tokens }
+import ./engineer
 import ./front_end { Timing }
 import ./protocol
 import ./refusal { Refusal }
@@ -36,6 +37,10 @@ fn serve_role(edit connection: listener.Connection, tokens: Tokens, timing: Timi
     :front_end(token) => {
       _ = tokens.verify(connection.socket, :front_end, token)
       front_end.serve(edit connection, timing)
+    }
+    :engineer(token) => {
+      _ = tokens.verify(connection.socket, :engineer, token)
+      engineer.serve(edit connection)
     }
   }
 }

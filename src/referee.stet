@@ -1,0 +1,22 @@
+// The background work: tallies each search once its click window has closed.
+import tasks
+import ./state { database }
+
+const interval = 1s
+const batch_size = 500  // Searches and clicks wait while a batch is tallied.
+
+pub fn run() {
+  while tasks.sleep(interval) is :woke {
+    // Whatever a failed round leaves undone is still due in the next.
+    tasks.isolated(close_due_searches) catch why { Log.line("the referee will try again: {why}") }
+  }
+}
+
+fn close_due_searches() {
+  while not database.state().due_searches(Clock.now(), 1).is_empty() {
+    state.save((saved, tx) => {
+      tx.allow_when_full()  // This is what makes room.
+      for search_id in saved.due_searches(tx.now, batch_size) { saved.close_search(search_id) }
+    })
+  }
+}
