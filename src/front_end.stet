@@ -7,7 +7,7 @@ import ./pool
 import ./protocol { FrontEndRequest }
 import ./refusal { Refusal }
 import ./search { Answer, Answers, Search }
-import ./state
+import ./state { database }
 import ./terms { Query, RankerName }
 
 pub data Timing { ranker_timeout: Duration, click_window: Duration }
@@ -57,7 +57,8 @@ fn ask_rankers(query: Query, timeout: Duration) -> Answers {
     [] => fail Refusal.no_rankers
     [only] => :alone(ask(only, query, timeout))
     contenders => {
-      rivals = matchmaking.choose_rivals(contenders)
+      rivals =
+        matchmaking.choose_rivals(contenders, (name, rival) => database.state().tally(name, rival))
       (left, right) =
         tasks.all(() => ask(rivals.left, query, timeout), () => ask(rivals.right, query, timeout))
       :rivals(left, right)

@@ -5,6 +5,9 @@ pub data Tally { wins: Size = 0, losses: Size = 0, ties: Size = 0, unclicked: Si
 
 pub fn Tally.searches(self) -> Int { @wins + @losses + @ties + @unclicked }
 
+// How many searches had a winner.
+pub fn Tally.decided(self) -> Int { @wins + @losses }
+
 // The same contest, as the rival sees it.
 pub fn Tally.reversed(self) -> Tally { Tally { ..self, wins: @losses, losses: @wins } }
 
