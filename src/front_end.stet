@@ -53,7 +53,7 @@ fn open_for_clicks(search: Search, window: Duration) -> Text? {
 }
 
 fn ask_rankers(query: Query, timeout: Duration) -> Answers {
-  match pool.connected_rankers()[..] {
+  match database.state().contenders(pool.connected_rankers())[..] {
     [] => fail Refusal.no_rankers
     [only] => :alone(ask(only, query, timeout))
     contenders => {

@@ -259,3 +259,23 @@ test "whatever fails, a search is tallied once, with every click that was confir
     expect was_kept or (was_dropped and reply != "OK")
   })
 }
+
+// ## Retiring
+
+test "a ranker that keeps losing is told that it's retired, and can't come back" {
+  with_relay(() => {
+    connect(["old", "new"])
+    for _ in 0..48 { search_and_click(both_answer, "x") }
+    wait_for_tallies()
+    expect receive("old") == ""
+
+    search_and_click(both_answer, "x")
+    wait_for_tallies()
+    expect receive("old") == "ERR retired"
+    expect results_in(search([("new", "x y")])) == "x y"
+
+    power_loss()
+    start([])
+    expect send_last("again", "RANKER {red_token} old") == "ERR retired"
+  })
+}

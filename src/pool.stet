@@ -48,6 +48,14 @@ pub fn connected_rankers() -> List<RankerName> {
   shared_state.read(Workers, pool => pool.rankers.keys())
 }
 
+pub fn wake_workers(ranker: RankerName) {
+  for worker in workers_of(ranker) { news_of(worker).wake_all() }
+}
+
+fn workers_of(ranker: RankerName) -> List<WorkerId> {
+  shared_state.read(Workers, pool => copy pool.rankers.get(ranker) else [])
+}
+
 // ## Asking a ranker
 
 // However a search ends, its job is removed, and an answer that comes later finds nothing to fill.
@@ -99,7 +107,8 @@ fn withdraw(job: JobId) {
 // ## Working for a ranker
 
 // A worker's place in the pool, which it loses however its connection ends.
-pub unique type Seat { ranker: RankerName, worker: WorkerId } cleanup leave(ranker, worker)
+pub unique type Seat { pub readonly ranker: RankerName, worker: WorkerId }
+  cleanup leave(ranker, worker)
 
 pub fn join(ranker: RankerName) -> Seat {
   worker = shared_state.change(Workers, (pool, _) => {
@@ -124,7 +133,8 @@ fn leave(ranker: RankerName, worker: WorkerId) {
   })
 }
 
-// This is woken when the worker is given a job, or a search stops waiting for one.
+// This is woken when the worker is given a job or a search stops waiting for one, and by
+// `wake_workers`.
 pub fn Seat.news(self) -> tasks.Notify { news_of(@worker) }
 
 pub fn Seat.has_unsent_job(self) -> Bool {

@@ -1,5 +1,7 @@
-// The background work: tallies each search once its click window has closed.
+// The background work: tallies each search once its click window has closed, and retires the
+// rankers that are clearly losing.
 import tasks
+import ./pool
 import ./state { database }
 
 const interval = 1s
@@ -8,7 +10,12 @@ const batch_size = 500  // Searches and clicks wait while a batch is tallied.
 pub fn run() {
   while tasks.sleep(interval) is :woke {
     // Whatever a failed round leaves undone is still due in the next.
-    tasks.isolated(close_due_searches) catch why { Log.line("the referee will try again: {why}") }
+    tasks.isolated(() => {
+      close_due_searches()
+      retire_losers()
+    }) catch why {
+      Log.line("the referee will try again: {why}")
+    }
   }
 }
 
@@ -18,5 +25,15 @@ fn close_due_searches() {
       tx.allow_when_full()  // This is what makes room.
       for search_id in saved.due_searches(tx.now, batch_size) { saved.close_search(search_id) }
     })
+  }
+}
+
+fn retire_losers() {
+  loop {
+    connected = pool.connected_rankers()
+    if database.state().next_defeat(connected) is none { return }
+    defeat = state.save((saved, _) => saved.retire_next(connected)) else return
+    pool.wake_workers(defeat.loser)
+    Log.line("retired {defeat.loser}, which lost to {defeat.winner}")
   }
 }

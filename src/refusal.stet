@@ -4,8 +4,9 @@ pub type Refusal =
   | denied      // The token isn't one of this role's.
   | try_later   // The change may not have been saved, or there were too many wrong tokens.
   | taken       // The ranker's name belongs to another team.
+  | retired     // The ranker has been retired.
   | too_many    // The team has used up its names for rankers.
-  | no_rankers  // No ranker is connected to answer the search.
+  | no_rankers  // No active ranker is connected to answer the search.
   | timed_out   // No ranker answered the search in time.
   | expired     // The search's click window has closed, or there never was such a search.
   | not_shown   // The clicked result wasn't in that search's list.

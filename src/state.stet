@@ -10,8 +10,12 @@ import ./terms { RankerName, ResultId }
 
 const max_rankers_per_team = 10_000
 
-// `team` owns the token that first signed in with this ranker's name.
-pub data Ranker { team: Text }
+pub data Ranker {
+  team: Text,  // The owner of the token that first signed in with this ranker's name.
+  retired_by: RankerName? = none,  // The rival that it clearly lost to.
+}
+
+pub data Defeat { loser: RankerName, winner: RankerName }
 
 data RankerIndexes { team: store.Index<Text> }
 
@@ -58,6 +62,19 @@ pub State is saved_state.Stored {
       ((name, rival), _, _) => after.tally(name, rival) == after.tally(rival, name).reversed(),
     )
     tx.guard_rule("one ranker's wins are its rival's losses", rivals_agree)
+
+    retirements_are_fair = after.rankers.all_changes(
+      before.rankers,
+      (name, earlier, later) => match (earlier?.retired_by, later?.retired_by) {
+        (none, some(winner)) =>
+          after.tally(name, winner).is_clearly_losing() and not after.is_retired(winner)
+        (was, now) => was == now
+      },
+    )
+    tx.guard_rule(
+      "only a clear loss to an active rival retires a ranker, for good",
+      retirements_are_fair,
+    )
   }
 }
 
@@ -85,6 +102,7 @@ pub fn save<T: Copy + Owned>(apply: saved_state.Edit<State, T, Refusal>) -> T {
 pub fn State.enroll(edit self, name: RankerName, team: Str) {
   if @rankers.get(name) is some(ranker) {
     if ranker.team != team { fail Refusal.taken }
+    if ranker.retired_by is not none { fail Refusal.retired }
     return
   }
 
@@ -132,4 +150,37 @@ pub fn State.tally(self, name: RankerName, rival: RankerName) -> Tally {
 pub fn State.rivals_of(self, name: RankerName) -> List<RankerName> {
   if not @rankers.has(name) { fail Refusal.unknown }
   @tallies.all().under(name).keys().map(((_, rival)) => rival)
+}
+
+// ## Retiring
+
+pub fn State.is_retired(self, name: RankerName) -> Bool {
+  @rankers.get(name)?.retired_by is not none
+}
+
+// Returns those of the connected rankers that may be given searches.
+pub fn State.contenders(self, connected: [RankerName]) -> List<RankerName> {
+  connected.filter(name => not @is_retired(name))
+}
+
+// Finds a ranker to retire. The winner has to be a contender, so that someone is left to answer.
+pub fn State.next_defeat(self, connected: [RankerName]) -> Defeat? {
+  for winner in @contenders(connected) {
+    for row in @tallies.all().under(winner) {
+      (_, loser) = row.key()
+      if row.value().reversed().is_clearly_losing() and not @is_retired(loser) {
+        return Defeat { loser, winner }
+      }
+    }
+  }
+
+  none
+}
+
+// Rankers retire one at a time, since each of several may be losing to the next.
+pub fn State.retire_next(edit self, connected: [RankerName]) -> Defeat? {
+  defeat = try @next_defeat(connected)
+  is_enrolled = @rankers.update(defeat.loser, ranker => { ranker.retired_by = defeat.winner })
+  if not is_enrolled { panic("only an enrolled ranker has a tally") }
+  defeat
 }

@@ -1,3 +1,5 @@
+import ./samples { answer }
+
 test "a team that has used up its names can still use the old ones, and other teams go on" {
   var saved = State {}
   for number in 0..max_rankers_per_team { saved.enroll("r{number}", "red") }
@@ -5,4 +7,83 @@ test "a team that has used up its names can still use the old ones, and other te
   expect saved.enroll("more", "red") fails :too_many
   saved.enroll("r0", "red")
   saved.enroll("more", "blue")
+}
+
+const noon = Moment.from_seconds(1_800_000_000)
+
+// Three rankers, with a whitewash for each of these winners and losers.
+fn state_with_whitewashes(whitewashes: [(RankerName, RankerName)]) -> State {
+  var saved = State {}
+  for name in ["a", "b", "c"] { saved.enroll(name, "red") }
+  for (winner, loser) in whitewashes {
+    saved.tallies.put((winner, loser), Tally { wins: 100 })
+    saved.tallies.put((loser, winner), Tally { losses: 100 })
+  }
+
+  saved
+}
+
+fn sample_search() -> Search {
+  Search(:rivals(answer("a", "x"), answer("b", "y")), [:left], 2)
+}
+
+test "a search stops taking clicks just as it falls due, whatever order the windows close in" {
+  var saved = State {}
+  saved.open_search("first", sample_search(), noon + 10_000h)
+  saved.open_search("second", sample_search(), noon)
+
+  saved.click("second", "x", noon - 1ms)
+  expect saved.due_searches(noon - 1ms, 10).is_empty()
+  expect saved.click("second", "y", noon) fails :expired
+  expect saved.due_searches(noon, 10) == ["second"]
+}
+
+test "when rankers beat each other in a circle, one is left" {
+  var saved = state_with_whitewashes([("a", "b"), ("b", "c"), ("c", "a")])
+  while saved.retire_next(["a", "b", "c"]) is not none {}
+
+  expect saved.contenders(["a", "b", "c"]).size == 1
+}
+
+test "a loser isn't retired while the ranker that beat it is away" {
+  var saved = state_with_whitewashes([("a", "b")])
+  expect saved.retire_next(["b", "c"]) is none
+  expect saved.retire_next(["a"]) == Defeat { loser: "b", winner: "a" }
+}
+
+// ## Breaking `State.rules` on purpose
+
+// Starts from an open search "s", and a circle of whitewashes in which b has been retired.
+fn is_allowed(make_edit: fn(edit State)) -> Bool {
+  var before = state_with_whitewashes([("a", "b"), ("b", "c"), ("c", "a")])
+  _ = before.retire_next(["a"])
+  before.open_search("s", sample_search(), noon)
+
+  var after = copy before, tx = saved_state.fake_tx("", noon)
+  make_edit(edit after)
+  saved_state.run_rules(before, after, edit tx)
+  tx.broken_rule is none
+}
+
+test "a search can't be dropped or invented, or credited to both sides" {
+  expect is_allowed(saved => saved.close_search("s"))
+  expect not is_allowed(saved => saved.searches.remove("s"))
+  expect not is_allowed(saved => {
+    saved.tallies.put(("a", "b"), Tally { wins: 101 })
+    saved.tallies.put(("b", "a"), Tally { losses: 101 })
+  })
+
+  expect not is_allowed(saved => {
+    saved.searches.remove("s")
+    saved.tallies.put(("a", "b"), Tally { wins: 101 })
+    saved.tallies.put(("b", "a"), Tally { wins: 1, losses: 100 })
+  })
+}
+
+test "a ranker can't change teams, return, or be retired without a clear loss to an active rival" {
+  expect is_allowed(saved => saved.rankers.put("a", Ranker { team: "red", retired_by: "c" }))
+  expect not is_allowed(saved => saved.rankers.put("a", Ranker { team: "blue" }))
+  expect not is_allowed(saved => saved.rankers.put("b", Ranker { team: "red" }))
+  expect not is_allowed(saved => saved.rankers.put("c", Ranker { team: "red", retired_by: "a" }))
+  expect not is_allowed(saved => saved.rankers.put("c", Ranker { team: "red", retired_by: "b" }))
 }

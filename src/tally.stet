@@ -24,3 +24,26 @@ pub fn Tally.record(edit self, verdict: Verdict) {
     :unclicked => @unclicked += 1
   }
 }
+
+// Whether this ranker is too far behind for luck to explain.
+//
+// The relay asks this again and again, so a fixed number of standard deviations would in the end
+// retire one of any two equal rankers. Robbins's normal-mixture boundary allows for that. After n
+// decided searches it's  deficit² = (n + 100) × (ln(n + 100) + 9.22),  and equal rankers have under
+// one chance in 1,000 of ever reaching it. The whole number below is never less than that last
+// factor.
+pub fn Tally.is_clearly_losing(self) -> Bool {
+  // A ranker that's ahead, level or a little behind is safe. It takes a deficit of 40, and of more
+  // than 3.8 standard deviations.
+  claim if result { @losses >= @wins + 40 }
+  claim if result {
+    (@losses - @wins) * (@losses - @wins) >= 15 * (@wins + @losses)
+  }
+
+  // Losing two to one over 1,000 searches is always enough.
+  claim if @wins + @losses >= 1_000 and @losses >= 2 * @wins { result }
+
+  deficit = i128(@losses - @wins)
+  spread = @decided() + 100
+  deficit > 0 and deficit * deficit >= i128(spread) * (spread.bit_width() + 8)
+}

@@ -3,7 +3,7 @@ import server/listener
 import ./pool { Seat }
 import ./protocol
 import ./refusal { Refusal }
-import ./state
+import ./state { database }
 import ./terms { RankerName }
 
 // A worker may be writing answers while the relay is writing it more jobs. Taking in this much
@@ -15,7 +15,7 @@ pub fn serve(edit connection: listener.Connection, name: RankerName, team: Str) 
   seat = pool.join(name)
   connection.send_while_reading("OK\n", max_read_ahead)
 
-  loop {
+  while not is_dismissed(seat) {
     if seat.take_unsent_job() is some((job, query)) {
       connection.send_while_reading("RANK {Int(job)} {query.limit} {query.text}\n", max_read_ahead)
     }
@@ -24,6 +24,13 @@ pub fn serve(edit connection: listener.Connection, name: RankerName, team: Str) 
     ranked = protocol.parse_ranked(line) else fail Refusal.bad_line
     seat.answer(ranked.job, ranked.ranking)
   }
+
+  fail Refusal.retired
+}
+
+// A retired ranker's workers finish the jobs that they have.
+fn is_dismissed(seat: Seat) -> Bool {
+  not seat.owes_answer() and database.state().is_retired(seat.ranker)
 }
 
 // Returns the worker's next line, or none if there's something else to do first.
@@ -35,6 +42,6 @@ fn read_until_news(edit connection: listener.Connection, seat: Seat) -> List<u8>
   connection.read_line_or(
     protocol.max_line_size,
     seat.news(),
-    () => seat.has_unsent_job() or seat.owes_answer() != was_busy,
+    () => seat.has_unsent_job() or seat.owes_answer() != was_busy or is_dismissed(seat),
   )
 }
