@@ -1,5 +1,6 @@
 // Shows an engineer how the rankers are doing.
 import server/listener
+import ./pool
 import ./protocol { EngineerRequest }
 import ./refusal { Refusal }
 import ./state { database }
@@ -17,6 +18,8 @@ pub fn serve(edit connection: listener.Connection) {
 fn report(request: EngineerRequest) -> List<Text> {
   saved = database.state()
   match request {
+    :rankers => saved.all_rankers()
+      .map(((name, ranker)) => protocol.ranker_row(name, ranker, pool.worker_count(name)))
     :contests(name) =>
       saved.rivals_of(name).map(rival => { protocol.contest_row(rival, saved.tally(name, rival)) })
   }

@@ -36,8 +36,18 @@ fn respond(request: FrontEndRequest, timing: Timing) -> Text {
 
 fn run_search(query: Query, timing: Timing) -> Text {
   answers = ask_rankers(query, timing.ranker_timeout)
+  record_timeouts(answers.timed_out())
   search = Search(answers, toss_coins(query.limit.ceil_div(2)), query.limit)
   protocol.results_line(open_for_clicks(search, timing.click_window), search.results())
+}
+
+fn record_timeouts(rankers: [RankerName]) {
+  if rankers.is_empty() { return }
+
+  // `save` logs a failure, which is no reason to hold back the other ranker's results.
+  state.save((saved, _) => {
+    for name in rankers { saved.record_timeout(name) }
+  }) catch _ {}
 }
 
 // Returns the search's id, or none if it couldn't be saved. People still get their results then,

@@ -68,6 +68,27 @@ test "a search goes to two rankers, and each picks once in every round" {
   })
 }
 
+test "searches that overlap each get their own results, whatever order they're answered in" {
+  with_relay(() => {
+    connect(["old", "new"])
+    for i in 0..3 { expect send("site-{i}", "FRONTEND {front_token}") == "OK" }
+
+    simulate(only: [], () => {
+      _ = tasks.map_index(3, i => post("site-{i}", "SEARCH 2 q{i}\n"))
+      _ = tasks.map(["old", "new"], ranker => {
+        answers =
+          receive(ranker).lines().map(job => "RANKED {id_in(job)} {ranker}-{job.last_bytes(2)}\n")
+        post(ranker, answers.reversed().join(""))
+      })
+    })
+
+    for i in 0..3 {
+      expect results_in(receive("site-{i}")).words().list().sorted().join(" ")
+        == "new-q{i} old-q{i}"
+    }
+  })
+}
+
 test "a search makes do with one ranker, but not with none" {
   with_relay(() => {
     connect([])
@@ -218,6 +239,34 @@ test "a search on which either ranker timed out counts for neither, even if it a
   })
 }
 
+test "an engineer sees each ranker's workers and timeouts" {
+  with_relay(() => {
+    connect(["old", "new"])
+    _ = search([("old", "a")])
+    _ = search([])
+    close("new")
+    expect send("spare", "RANKER {red_token} old") == "OK"
+    expect report("RANKERS")
+      == "OK 2\nnew workers=0 timeouts=2 active\nold workers=2 timeouts=1 active"
+  })
+}
+
+test "a slow disk doesn't make a prompt ranker time out" {
+  with_relay(() => {
+    connect(["old", "new"])
+    id = id_in(search(both_answer))
+    expect send("clicker", "FRONTEND {front_token}") == "OK"
+
+    expect post("site", "SEARCH 4 shoes\n") == ""
+    set_disk_fault(:slow(5s))
+    expect post("clicker", "CLICK {id} a\n") == ""
+    for (ranker, results) in both_answer { answer_next_job(ranker, results) }
+
+    set_disk_fault(:ok)
+    expect results_in(receive("site")).words().count() == 4
+  })
+}
+
 test "a front end can't read the tallies" {
   with_relay(() => {
     connect(["old"])
@@ -277,5 +326,6 @@ test "a ranker that keeps losing is told that it's retired, and can't come back"
     power_loss()
     start([])
     expect send_last("again", "RANKER {red_token} old") == "ERR retired"
+    expect report("RANKERS").ends_with("\nold workers=0 timeouts=0 retired_by=new")
   })
 }

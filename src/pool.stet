@@ -48,6 +48,8 @@ pub fn connected_rankers() -> List<RankerName> {
   shared_state.read(Workers, pool => pool.rankers.keys())
 }
 
+pub fn worker_count(ranker: RankerName) -> Size { workers_of(ranker).size }
+
 pub fn wake_workers(ranker: RankerName) {
   for worker in workers_of(ranker) { news_of(worker).wake_all() }
 }

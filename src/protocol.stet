@@ -1,6 +1,7 @@
 // The lines of the protocol, which README.md describes. Each parser returns none for a malformed
 // line.
 import ./pool { JobId }
+import ./state { Ranker }
 import ./tally { Tally }
 import ./terms { Limit, Query, QueryText, RankerName, Ranking, ResultId }
 
@@ -14,7 +15,7 @@ pub type Greeting =
   | engineer(token: Text)
 
 pub type FrontEndRequest = search(Query) | click(search_id: Text, id: ResultId)
-pub type EngineerRequest = | contests(RankerName)
+pub type EngineerRequest = rankers | contests(RankerName)
 
 pub data Ranked { job: JobId, ranking: Ranking }
 
@@ -46,6 +47,7 @@ fn parse_query(arguments: Str) -> Query? {
 
 pub fn parse_engineer_request(line: [u8]) -> EngineerRequest? {
   match (try line.utf8()).words().list() {
+    ["RANKERS"] => :rankers
     ["CONTESTS", name] => :contests(try RankerName.of(name))
     else => none
   }
@@ -70,6 +72,11 @@ pub fn results_line(search_id: Text?, results: [ResultId]) -> Text {
 }
 
 pub fn listing(rows: [Text]) -> Text { "OK {rows.size}\n" + rows.map(row => "{row}\n").join("") }
+
+pub fn ranker_row(name: RankerName, ranker: Ranker, workers: Size) -> Text {
+  status = if ranker.retired_by is some(winner) { "retired_by={winner}" } else { "active" }
+  "{name} workers={workers} timeouts={ranker.timeouts} {status}"
+}
 
 pub fn contest_row(rival: RankerName, tally: Tally) -> Text {
   "{rival} wins={tally.wins} losses={tally.losses} ties={tally.ties} unclicked={tally.unclicked}"

@@ -11,6 +11,15 @@ pub data Answer { ranker: RankerName, ranking: Ranking? }
 // A ranker is asked alone when it has no rival to meet.
 pub type Answers = alone(Answer) | rivals(left: Answer, right: Answer)
 
+pub fn Answers.timed_out(self) -> List<RankerName> {
+  all: List<Answer> = match self {
+    :alone(only) => [only]
+    :rivals(left, right) => [left, right]
+  }
+
+  all.filter(answer => answer.ranking is none).map(answer => answer.ranker)
+}
+
 pub data Rivals { left: RankerName, right: RankerName }
 
 pub type Verdict = won_by(Side) | tied | unclicked

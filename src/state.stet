@@ -13,6 +13,7 @@ const max_rankers_per_team = 10_000
 pub data Ranker {
   team: Text,  // The owner of the token that first signed in with this ranker's name.
   retired_by: RankerName? = none,  // The rival that it clearly lost to.
+  timeouts: Size = 0,  // How many searches it failed to answer in time.
 }
 
 pub data Defeat { loser: RankerName, winner: RankerName }
@@ -110,6 +111,16 @@ pub fn State.enroll(edit self, name: RankerName, team: Str) {
   @rankers.insert(name, Ranker { team })
 }
 
+pub fn State.record_timeout(edit self, name: RankerName) {
+  @update_ranker(name, ranker => { ranker.timeouts += 1 })
+}
+
+fn State.update_ranker(edit self, name: RankerName, make_edit: fn(edit Ranker)) {
+  if not @rankers.update(name, make_edit) { panic("a ranker enrolls before it's given a search") }
+}
+
+pub fn State.all_rankers(self) -> List<(RankerName, Ranker)> { @rankers.all().to_list() }
+
 // ## Searches
 
 pub fn State.open_search(edit self, search_id: Str, search: Search, closes_at: Moment) {
@@ -180,7 +191,6 @@ pub fn State.next_defeat(self, connected: [RankerName]) -> Defeat? {
 // Rankers retire one at a time, since each of several may be losing to the next.
 pub fn State.retire_next(edit self, connected: [RankerName]) -> Defeat? {
   defeat = try @next_defeat(connected)
-  is_enrolled = @rankers.update(defeat.loser, ranker => { ranker.retired_by = defeat.winner })
-  if not is_enrolled { panic("only an enrolled ranker has a tally") }
+  @update_ranker(defeat.loser, ranker => { ranker.retired_by = defeat.winner })
   defeat
 }
