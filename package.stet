@@ -5,3 +5,9 @@ limits src/main.stet
   may listen on $--listen
   may read $BACKUP_SENT
   may edit $--data, data
+
+  // Who picked what shows only in a search's outcome, which goes to the tallies, and those are
+  // sent only to engineers.
+  only src/search may use src/draft.interleave
+  only src/state may use src/search.Search.outcome
+  only src/engineer may use src/protocol.contest_row

@@ -31,6 +31,8 @@ pub type Search {
   rivals: Rivals?,  // This is none if the search counts for nobody.
   clicked: Set<ResultId> = Set(),
 }
+  // allow(slow-guard): a search has at most 100 picks.
+  claim draft.has_no_repeats(@picks)
 
 pub Search is store.Row
 
@@ -46,14 +48,20 @@ spec fn in_time(answers: Answers) -> Int {
 pub fn Search.new(answers: Answers, coins: [Side], limit: Limit) -> Search {
   require limit <= 2 * coins.size
 
-  // One answer is enough for a list, and no result appears twice in it.
+  // One answer is enough for a list.
   claim succeeds == (in_time(answers) > 0)
-  claim if succeeds { draft.has_no_repeats(result.picks) }
 
   // A search counts only if both rankers answered in time, and then it counts for those two.
   claim if succeeds { (result.outcome() is not none) == (in_time(answers) == 2) }
   claim if succeeds and result.outcome() is some(outcome) and answers is :rivals(left, right) {
     outcome.rivals == Rivals { left: left.ranker, right: right.ranker }
+  }
+
+  // A ranker can be credited only for a result that it returned.
+  claim if succeeds and in_time(answers) == 2 and answers is :rivals(left, right) {
+    every pick in result.picks {
+      (if pick.side is :left { left } else { right }).ranking is some(own) and own.has(pick.id)
+    }
   }
 
   match answers {
@@ -74,7 +82,19 @@ fn Search.uncontested(ranking: Ranking?, coins: [Side], limit: Limit) -> Search 
 }
 
 // The list, as the caller sees it.
-pub fn Search.results(self) -> List<ResultId> { @picks.map(pick => pick.id) }
+pub fn Search.results(self) -> List<ResultId> {
+  claim every later in 0..result.size { not result[..later].has(result[later]) }
+
+  @picks.map(pick => pick.id)
+}
+
+// Two searches with the same results look the same, whoever picked them.
+pub proof fn pickers_are_hidden(one: Search, another: Search) {
+  require one.picks.size == another.picks.size
+  require every at, pick in one.picks { pick.id == another.picks[at].id }
+
+  claim one.results() == another.results()
+}
 
 pub fn Search.click(edit self, id: ResultId) {
   // Whether a click is accepted depends only on the list that the caller saw.
