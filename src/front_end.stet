@@ -1,5 +1,6 @@
 // Serves a front end's searches and clicks, one at a time on each connection.
 import tasks
+import server/config
 import server/listener
 import ./draft { Side }
 import ./matchmaking
@@ -53,6 +54,9 @@ fn record_timeouts(rankers: [RankerName]) {
 // Returns the search's id, or none if it couldn't be saved. People still get their results then,
 // since those matter more than the experiment.
 fn open_for_clicks(search: Search, window: Duration) -> Text? {
+  // By the time that the store itself refused, there'd be no memory left for the rankers' jobs.
+  if not config.has_memory_for_growth() { return none }
+
   state.save((saved, tx) => {
     search_id = tx.new_id()
     saved.open_search(search_id, search, tx.now + window)

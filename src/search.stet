@@ -28,9 +28,9 @@ pub data Outcome { rivals: Rivals, verdict: Verdict }
 
 pub type Search {
   picks: List<Pick>,
-  rivals: Rivals?,  // This is none if the search counts for nobody.
-  clicked: Set<ResultId> = Set(),
-}
+  rivals: Rivals?,      // This is none if the search counts for nobody.
+  clicked: List<Bool>,  // One for each pick, so that a click takes no more memory.
+} where clicked.size == picks.size
   // allow(slow-guard): a search has at most 100 picks.
   claim draft.has_no_repeats(@picks)
 
@@ -67,10 +67,10 @@ pub fn Search.new(answers: Answers, coins: [Side], limit: Limit) -> Search {
   match answers {
     :alone(only) => Search.uncontested(only.ranking, coins, limit)
     :rivals(left, right) => match (left.ranking, right.ranking) {
-      (some(left_ranking), some(right_ranking)) => Search {
-        picks: draft.interleave(left_ranking, right_ranking, coins, limit),
-        rivals: Rivals { left: left.ranker, right: right.ranker },
-      }
+      (some(left_ranking), some(right_ranking)) => Search.unclicked(
+        draft.interleave(left_ranking, right_ranking, coins, limit),
+        Rivals { left: left.ranker, right: right.ranker },
+      )
       else => Search.uncontested(left.ranking else right.ranking, coins, limit)
     }
   }
@@ -78,7 +78,13 @@ pub fn Search.new(answers: Answers, coins: [Side], limit: Limit) -> Search {
 
 fn Search.uncontested(ranking: Ranking?, coins: [Side], limit: Limit) -> Search {
   results = ranking else fail Refusal.timed_out
-  Search { picks: draft.interleave(results, [], coins, limit), rivals: none }
+  Search.unclicked(draft.interleave(results, [], coins, limit), none)
+}
+
+fn Search.unclicked(take picks: List<Pick>, rivals: Rivals?) -> Search {
+  proved require draft.has_no_repeats(picks)
+
+  Search { clicked: List.filled(picks.size, false), picks, rivals }
 }
 
 // The list, as the caller sees it.
@@ -101,17 +107,17 @@ pub fn Search.click(edit self, id: ResultId) {
   claim succeeds == (old self).results().has(id)
 
   // An accepted click is remembered, and repeating it changes nothing.
-  claim every each: ResultId {
-    @clicked.has(each) == ((old @clicked).has(each) or (succeeds and each == id))
+  claim @picks == old @picks
+  claim every at, pick in @picks { @clicked[at] == ((old @clicked)[at] or pick.id == id) }
+  claim every at, pick in @picks {
+    if pick.id == id and (old @clicked)[at] { identical(self, old self) }
   }
-
-  claim if (old @clicked).has(id) { @outcome() == (old self).outcome() }
 
   // No click changes whom a search counts for.
   claim @outcome()?.rivals == (old self).outcome()?.rivals
 
-  if not @picks.any(pick => pick.id == id) { fail Refusal.not_shown }
-  @clicked.add(id)
+  position = @picks.find_where(pick => pick.id == id) else fail Refusal.not_shown
+  @clicked[position] = true
 }
 
 // Returns none if the search counts for nobody.
@@ -120,7 +126,7 @@ pub fn Search.outcome(self) -> Outcome? { Outcome { rivals: try @rivals, verdict
 fn Search.verdict(self) -> Verdict {
   // Nobody wins without a click on a pick of their own.
   claim if result is :won_by(winner) {
-    any pick in @picks { pick.side == winner and @clicked.has(pick.id) }
+    any at, pick in @picks { pick.side == winner and @clicked[at] }
   }
 
   (left, right) = (@credit(:left), @credit(:right))
@@ -131,5 +137,10 @@ fn Search.verdict(self) -> Verdict {
 
 // How many of this side's picks were clicked.
 fn Search.credit(self, side: Side) -> Size {
-  @picks.count(pick => pick.side == side and @clicked.has(pick.id))
+  var credit: Size = 0
+  for at, pick in @picks {
+    if pick.side == side and @clicked[at] { credit += 1 }
+  }
+
+  credit
 }

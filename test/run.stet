@@ -1,5 +1,5 @@
-// Runs the built relay on real sockets: a whole experiment with many front ends and a kill, and
-// then the largest requests that the protocol allows.
+// Runs the built relay on real sockets: a whole experiment with many front ends and a kill, the
+// largest requests that the protocol allows, and more open searches than fit in memory.
 //
 // It starts in an empty folder, with the program's path in PROGRAM and a free port in PORT.
 import exec
@@ -15,7 +15,7 @@ const front_ends = 50
 
 fn port() -> net.Port { settings.port("PORT") else panic("PORT isn't set") }
 
-fn start_relay() -> exec.Child {
+fn start_relay(memory: Str = "1G", click_window: Str = "10s") -> exec.Child {
   program = Env.get("PROGRAM") else panic("PROGRAM isn't set")
   command = exec.any_program(program, [
     "--listen",
@@ -23,12 +23,13 @@ fn start_relay() -> exec.Child {
     "--timeout",
     "30s",
     "--click-window",
-    "10s",
+    click_window,
   ])
   env: List<exec.Variable> = [
     exec.Variable { name: "RANKER_TOKENS", value: "team:{ranker_token}" },
     exec.Variable { name: "FRONTEND_TOKENS", value: "site:{front_token}" },
     exec.Variable { name: "ENGINEER_TOKENS", value: "ann:{engineer_token}" },
+    exec.Variable { name: "STET_MEMORY", value: memory },
   ]
 
   :started(relay) = exec.start(command, exec.Start { output: :pipe, error: :inherit, env })
@@ -113,7 +114,7 @@ fn longest_ranking(prefix: Str) -> Text {
   List.filled_by(100, rank => "{prefix}{rank}".pad_start(256, '0')).join(" ")
 }
 
-fn main() {
+fn run_experiment() {
   killed = start_relay()
   with_rankers(
     [("good", "a b c"), ("bad", "x y z")],
@@ -134,5 +135,32 @@ fn main() {
     search_and_click("SEARCH 100 {"q".repeat(4_096)}", 2, 100, left.first_bytes(256))
   })
 
+  stop_relay(relay)
+}
+
+fn fill_memory() {
+  relay = start_relay(memory: "64M", click_window: "1h")
+  ranking = longest_ranking("f")
+  with_rankers([("filler", ranking)], () => {
+    var site = Client("FRONTEND {front_token}"), ids = List<Text>()
+    for _ in 0..2_500 {
+      reply = site.request("SEARCH 100 shoes")
+      ids.push(reply.words().get(1) else panic("the reply has no id"))
+      expect_same(reply, "RESULTS {ids[ids.size - 1]} {ranking}")
+    }
+
+    expect_same(ids[ids.size - 1], "-")
+    expect_same(site.request("CLICK {ids[0]} {ranking.first_bytes(256)}"), "OK")
+  })
+
+  stop_relay(relay)
+}
+
+fn stop_relay(relay: exec.Child) {
   if exec.stop(relay, :term, 10s) is not :exited(0) { panic("the relay didn't stop cleanly") }
+}
+
+fn main() {
+  run_experiment()
+  fill_memory()
 }
