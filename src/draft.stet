@@ -39,8 +39,10 @@ pub fn interleave(left: [ResultId], right: [ResultId], coins: [Side], limit: Siz
   claim result.size <= limit
   claim result.size == limit or (is_used_up(left, result) and is_used_up(right, result))
 
-  var picks = List<Pick>()
+  var picks = List<Pick>(), left_rank: Size = 0, right_rank: Size = 0
   while picks.size < limit {
+    invariant left_rank <= left.size and is_used_up(left[..left_rank], picks)
+    invariant right_rank <= right.size and is_used_up(right[..right_rank], picks)
     invariant every at in 0..picks.size {
       if both_have_more(left, right, picks[..at]) { -1 <= lead(picks[..at + 1]) <= 1 }
     }
@@ -51,24 +53,35 @@ pub fn interleave(left: [ResultId], right: [ResultId], coins: [Side], limit: Siz
         == if picks.size % 2 == 0 { 0 } else if coins[picks.size / 2] is :left { 1 } else { -1 }
     }
 
+    left_rank = first_unused(left, left_rank, picks)
+    right_rank = first_unused(right, right_rank, picks)
+
     opener = coins[picks.size / 2]
     turn = if picks.size % 2 == 0 { opener } else { opener.other() }
-    picks.push(next_pick(left, right, picks, turn) else break)
+    if left_rank < left.size and (turn is :left or right_rank == right.size) {
+      picks.push(Pick { id: left[left_rank], side: :left })
+    } else if right_rank < right.size {
+      picks.push(Pick { id: right[right_rank], side: :right })
+    } else {
+      break
+    }
   }
 
   picks
 }
 
-fn next_pick(left: [ResultId], right: [ResultId], picks: [Pick], turn: Side) -> Pick? {
-  match turn {
-    :left => best_unused(:left, left, picks) else best_unused(:right, right, picks)
-    :right => best_unused(:right, right, picks) else best_unused(:left, left, picks)
-  }
-}
+// Returns the rank of the best unused result, or the ranking's size if there's none.
+fn first_unused(ranking: [ResultId], from: Size, picks: [Pick]) -> Size {
+  proved require from <= ranking.size and is_used_up(ranking[..from], picks)
 
-fn best_unused(side: Side, ranking: [ResultId], picks: [Pick]) -> Pick? {
-  rank = try ranking.find_where(id => not picks.any(pick => pick.id == id))
-  Pick { id: ranking[rank], side }
+  claim result <= ranking.size and is_used_up(ranking[..result], picks)
+  claim (result == ranking.size) == is_used_up(ranking, picks)
+  claim if result < ranking.size { is_best_unused(ranking[result], ranking, picks) }
+
+  var rank = from
+  while rank < ranking.size and picks.any(pick => pick.id == ranking[rank]) { rank += 1 }
+
+  rank
 }
 
 // ## The terms of the claims
