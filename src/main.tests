@@ -119,6 +119,17 @@ test "a search doesn't wait for a worker that has left, or has sent a malformed 
   })
 }
 
+test "a worker that stops reading costs a search no more than the timeout" {
+  with_relay(() => {
+    connect(["old", "stuck"])
+    for _ in 0..25 {
+      expect post("site", "SEARCH 4 {"q".repeat(4_096)}\n") == ""
+      answer_next_job("old", "a b")
+      expect results_in(receive("site", 2s)) == "a b"
+    }
+  })
+}
+
 test "clients stay connected through a quiet night" {
   with_relay(() => {
     connect(["old"])
@@ -179,6 +190,9 @@ test "searches go on without an id while the disk is full" {
     connect(["old"])
     set_disk_fault(:full)
     expect search([("old", "a b")]) == "RESULTS - a b"
+
+    close("old")
+    expect send("old", "RANKER {red_token} old") == "OK"
 
     set_disk_fault(:ok)
     wait(1m)
@@ -309,7 +323,31 @@ test "whatever fails, a search is tallied once, with every click that was confir
   })
 }
 
-// ## Retiring
+// ## Acting on the tallies
+
+// Makes a search that each ranker answers with its own name, and returns the names of those asked.
+fn rankers_asked(rankers: [Str]) -> Text {
+  expect post("site", "SEARCH 2 shoes\n") == ""
+  for ranker in rankers {
+    job = receive(ranker, 10ms)
+    if job != "" { expect post(ranker, "RANKED {id_in(job)} {ranker}\n") == "" }
+  }
+
+  results_in(receive("site")).words().list().sorted().join(" ")
+}
+
+test "a lopsided contest gets less traffic than new ones" {
+  with_relay(() => {
+    connect(["old", "new"])
+    for _ in 0..45 { search_and_click(both_answer, "x") }
+    wait_for_tallies()
+
+    // It should get about 10 of these, where an equal share would be 70.
+    expect send("third", "RANKER {red_token} third") == "OK"
+    meetings = List.filled_by(210, _ => rankers_asked(["old", "new", "third"]))
+    expect meetings.count(pair => pair == "new old") < 35
+  })
+}
 
 test "a ranker that keeps losing is told that it's retired, and can't come back" {
   with_relay(() => {
