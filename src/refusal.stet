@@ -2,7 +2,7 @@
 pub type Refusal =
   | bad_line    // The line is malformed, or isn't a command of this role.
   | denied      // The token isn't one of this role's.
-  | try_later   // The change may not have been saved, or there were too many wrong tokens.
+  | try_later   // The relay is full, a save failed, or there were too many wrong tokens.
   | taken       // The ranker's name belongs to another team.
   | retired     // The ranker has been retired.
   | too_many    // The team has used up its names for rankers.

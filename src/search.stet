@@ -57,7 +57,16 @@ pub fn Search.new(answers: Answers, coins: [Side], limit: Limit) -> Search {
     outcome.rivals == Rivals { left: left.ranker, right: right.ranker }
   }
 
-  // A ranker can be credited only for a result that it returned.
+  // Two rankings are always drafted, so `interleave`'s claims hold of the list.
+  claim if succeeds
+      and answers is :rivals(left, right)
+      and left.ranking is some(left_ranking)
+      and right.ranking is some(right_ranking) {
+    result.picks == draft.interleave(left_ranking, right_ranking, coins, limit)
+  }
+
+  // Nobody starts with credit, and a ranker can earn it only by a result that it returned.
+  claim if succeeds { not result.clicked.has(true) }
   claim if succeeds and in_time(answers) == 2 and answers is :rivals(left, right) {
     every pick in result.picks {
       (if pick.side is :left { left } else { right }).ranking is some(own) and own.has(pick.id)
