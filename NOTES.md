@@ -13,4 +13,17 @@
 4. Repeated clicks count once.
 5. A search on which either ranker timed out counts for neither.
 6. A search is tallied once, with every click that was confirmed, even if the relay crashes.
-7. A ranker is retired only if it's clearly losing, and never if nobody would be left to answer.
+7. A ranker is retired only if it's clearly losing to a rival that's there to take its searches.
+
+## Other rules
+- If one ranker times out, the caller gets the other's list. If both do, it gets `ERR timed_out`.
+- A worker that disconnects or sends a malformed line has timed out on the jobs that it held.
+- An empty ranking is an answer. A late or repeated one is ignored, with no reply.
+- With only one active ranker connected, it answers alone, and the search counts for nobody.
+- Equal numbers of clicks make a tie. Ties and unclicked searches don't affect traffic or retirement.
+- Searches are tallied, and losers retired, about once a second.
+- A search's reply waits for the disk, so that its id survives a crash.
+- A name belongs to the team that first used it, and each team may use 10,000.
+- Retirement is final, and tallies are never reset, so a changed ranker needs a new name.
+- A retired ranker isn't asked even if every active one has since disconnected.
+- The relay won't start if a front end's token is also a ranker's or an engineer's.

@@ -1,4 +1,110 @@
 # Two Rankers, One List
 
-A relay that sends each search to two rankers, interleaves their results, and credits later clicks
-to decide which is better.
+A relay that compares search rankers on live traffic. It sends each search to two of them, and they
+take turns picking their best unused result, with a coin toss for who opens each round. The one
+whose picks get more clicks wins that search. The relay tallies the wins, gives more traffic to
+close contests, and retires rankers that are clearly losing.
+
+## Running it
+
+    stet build
+    export RANKER_TOKENS=search-team:demo-ranker-token
+    export FRONTEND_TOKENS=site:demo-frontend-token
+    export ENGINEER_TOKENS=ann:demo-engineer-token
+    tmp/main --listen 127.0.0.1:7700 --timeout 1m --click-window 1m
+
+Each variable is a list of `owner:token` pairs with commas between them. The owner of a ranker
+token is a team, which may run many rankers. Outside a demo, use random tokens and a private
+network, since nothing is encrypted.
+
+| Option | Meaning | Default |
+|-|-|-|
+| `--timeout` | How long a search waits for its rankers | `200ms` |
+| `--click-window` | How long a search takes clicks. It's tallied after that | `10m` |
+| `--data` | The folder for rankers, tallies and open searches | `data` |
+
+## The protocol
+
+It's lines of UTF-8 over TCP, and the first line picks the connection's role. Here are four
+connections, with `>` for what's sent and `<` for what comes back. Your job numbers, id and order
+may differ.
+
+    old  > RANKER demo-ranker-token old
+    old  < OK
+    new  > RANKER demo-ranker-token new
+    new  < OK
+    site > FRONTEND demo-frontend-token
+    site < OK
+    site > SEARCH 4 red shoes
+    old  < RANK 1 4 red shoes
+    new  < RANK 2 4 red shoes
+    old  > RANKED 1 boots clogs heels
+    new  > RANKED 2 pumps boots mules
+    site < RESULTS 06648436803728aff356d1c4f6cde2cf pumps boots clogs mules
+    site > CLICK 06648436803728aff356d1c4f6cde2cf pumps
+    site < OK
+
+Once the click window has closed:
+
+    ann  > ENGINEER demo-engineer-token
+    ann  < OK
+    ann  > CONTESTS new
+    ann  < OK 1
+    ann  < old wins=1 losses=0 ties=0 unclicked=0
+    ann  > RANKERS
+    ann  < OK 2
+    ann  < new workers=1 timeouts=0 active
+    ann  < old workers=1 timeouts=0 active
+
+- **A ranker** is sent `RANK job limit text`, and answers on the same connection with
+  `RANKED job result…`, best first. It may answer its jobs in any order. Several connections with
+  one name share that ranker's jobs.
+- **A front end** sends `SEARCH limit text`, and gets `RESULTS id result…`. Later, on any
+  connection, it sends `CLICK id result`. A connection does one request at a time, so open several.
+  The id is `-` if the search couldn't be saved, as when the disk or memory is full. Its results
+  are good, but it takes no clicks.
+- **An engineer** sends `RANKERS` or `CONTESTS name`, and gets `OK n` and then n rows. A retired
+  ranker's row ends with `retired_by=name` in place of `active`.
+
+A limit is from 1 to 100, and a ranking has up to 100 results. A result is up to 256 bytes of
+printable ASCII with no spaces. A search's text is up to 4,096 bytes with no control characters or
+line breaks. A name is up to 64 of `a-z`, `0-9`, `.`, `_` and `-`.
+
+A refusal is `ERR word`, and src/refusal.stet explains each word. The relay closes the connection
+after a refused sign-in, `ERR bad_line` or `ERR retired`. A click is always safe to send again.
+
+## How it decides
+
+**Traffic.** A pair of connected rankers meets in proportion to its weight. That's highest for a new
+or level contest, and falls to a tenth of that once the wins have settled at 65 to 35.
+
+**Retirement.** A ranker is retired when it's so far behind a connected, active rival that two equal
+rankers would get there less than once in 1,000 contests, however long they ran. That takes 0 to 49,
+or about 220 to 330, or about 4,760 to 5,240. The odds suppose that searches are independent.
+
+## What's proved
+
+These are about the functions that build a list, credit its clicks and judge a tally.
+- No result appears twice in a list.
+- Neither ranker gets more than one pick ahead while both have results left, and until one runs out
+  the coin says who opens each round. Each pick is its ranker's best unused result, and a list is
+  short only if both ran out.
+- Two lists with the same results look the same and accept the same clicks, whoever picked what.
+- An accepted click is recorded, and repeating it changes nothing. Nobody wins a search without a
+  click on a result that they returned and picked.
+- A search counts exactly when it has both rankers' answers, and no click changes that. Deciding
+  that an answer is late is only tested.
+- Adding a search to a tally counts it once, and gives a win only to its winner.
+- Of two contests with as many decided searches, the closer never weighs less, and none weighs under
+  a tenth of a level one. Drawing pairs by those weights is only tested.
+- A ranker isn't judged to be clearly losing until it's at least 40 wins and 3.8 standard deviations
+  behind. It always is if it has lost two to one over 1,000 or more decided searches.
+
+**Checked on every change,** which isn't saved if the check fails: the tallies grow by just the
+number of searches that closed and count, one ranker's wins are its rival's losses, a name stays
+with its team, and only a clear loss to an active rival retires a ranker, for good.
+
+**Only tested:** everything else. That includes the protocol and sign-in, that no reply tells a front
+end who picked what, that the coins are fair, that more clicks win, the odds of a wrong retirement
+(over the first 5,000 decided searches), that the winner is connected, and that confirmed clicks
+survive crashes and races.
