@@ -41,8 +41,10 @@ pub fn interleave(left: [ResultId], right: [ResultId], coins: [Side], limit: Siz
 
   var picks = List<Pick>(), left_rank: Size = 0, right_rank: Size = 0
   while picks.size < limit {
+    // Whatever a ranker has passed over is already in the list.
     invariant left_rank <= left.size and is_used_up(left[..left_rank], picks)
     invariant right_rank <= right.size and is_used_up(right[..right_rank], picks)
+
     invariant every at in 0..picks.size {
       if both_have_more(left, right, picks[..at]) { -1 <= lead(picks[..at + 1]) <= 1 }
     }
