@@ -130,7 +130,25 @@ pub fn Search.click(edit self, id: ResultId) {
 }
 
 // Returns none if the search counts for nobody.
-pub fn Search.outcome(self) -> Outcome? { Outcome { rivals: try @rivals, verdict: @verdict() } }
+pub fn Search.outcome(self) -> Outcome? {
+  claim result?.rivals == @rivals
+
+  // The ranker with more of its picks clicked wins, and equal numbers tie unless both are zero.
+  claim if result is some(outcome) {
+    match outcome.verdict {
+      :won_by(:left) => @clicked_picks(:left) > @clicked_picks(:right)
+      :won_by(:right) => @clicked_picks(:right) > @clicked_picks(:left)
+      :tied => @clicked_picks(:left) == @clicked_picks(:right) and @clicked.has(true)
+      :unclicked => not @clicked.has(true)
+    }
+  }
+
+  Outcome { rivals: try @rivals, verdict: @verdict() }
+}
+
+spec fn Search.clicked_picks(self, side: Side) -> Int {
+  range_list(0, @picks.size).count(at => @picks[at].side == side and @clicked[at])
+}
 
 fn Search.verdict(self) -> Verdict {
   // Nobody wins without a click on a pick of their own.
@@ -146,6 +164,8 @@ fn Search.verdict(self) -> Verdict {
 
 // How many of this side's picks were clicked.
 fn Search.credit(self, side: Side) -> Size {
+  claim result == @clicked_picks(side)
+
   var credit: Size = 0
   for at, pick in @picks {
     if pick.side == side and @clicked[at] { credit += 1 }

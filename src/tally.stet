@@ -9,13 +9,20 @@ pub fn Tally.searches(self) -> Int { @wins + @losses + @ties + @unclicked }
 pub fn Tally.decided(self) -> Int { @wins + @losses }
 
 // The same contest, as the rival sees it.
-pub fn Tally.reversed(self) -> Tally { Tally { ..self, wins: @losses, losses: @wins } }
+pub fn Tally.reversed(self) -> Tally {
+  claim result.wins == @losses and result.losses == @wins
+  claim result.ties == @ties and result.unclicked == @unclicked
+
+  Tally { ..self, wins: @losses, losses: @wins }
+}
 
 // Adds a search in which this ranker was on the left.
 pub fn Tally.record(edit self, verdict: Verdict) {
   claim @searches() == (old self).searches() + 1
   claim @wins == old @wins + if verdict is :won_by(:left) { 1 } else { 0 }
   claim @losses == old @losses + if verdict is :won_by(:right) { 1 } else { 0 }
+  claim @ties == old @ties + if verdict is :tied { 1 } else { 0 }
+  claim @unclicked == old @unclicked + if verdict is :unclicked { 1 } else { 0 }
 
   match verdict {
     :won_by(:left) => @wins += 1
@@ -46,4 +53,11 @@ pub fn Tally.is_clearly_losing(self) -> Bool {
   deficit = i128(@losses - @wins)
   spread = @decided() + 100
   deficit > 0 and deficit * deficit >= i128(spread) * (spread.bit_width() + 8)
+}
+
+// Ties and unclicked searches never retire a ranker, or save one.
+pub proof fn only_decided_searches_retire(one: Tally, another: Tally) {
+  require one.wins == another.wins and one.losses == another.losses
+
+  claim one.is_clearly_losing() == another.is_clearly_losing()
 }
