@@ -9,5 +9,6 @@ limits src/main.stet
   // Who picked what shows only in a search's outcome, which goes to the tallies, and those are
   // sent only to engineers.
   only src/search may use src/draft.interleave
+  only src/search may use src/search.Search.new
   only src/state may use src/search.Search.outcome
   only src/engineer may use src/protocol.contest_row

@@ -67,9 +67,9 @@ pub fn answer_next_job(ranker: Str, results: Str) {
   expect post(ranker, "RANKED {id_in(receive(ranker))} {results}\n") == ""
 }
 
-// Searches for four results, with each of these rankers answering as given. Returns the reply.
-pub fn search(answers: [(Str, Str)]) -> Text {
-  expect post("site", "SEARCH 4 shoes\n") == ""
+// Makes a search, with each of these rankers answering as given. Returns the reply.
+pub fn search(answers: [(Str, Str)], limit: Int = 4) -> Text {
+  expect post("site", "SEARCH {limit} shoes\n") == ""
   for (ranker, results) in answers { answer_next_job(ranker, results) }
 
   receive("site")

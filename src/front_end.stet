@@ -2,7 +2,6 @@
 import tasks
 import server/config
 import server/listener
-import ./draft { Side }
 import ./matchmaking
 import ./pool
 import ./protocol { FrontEndRequest }
@@ -38,7 +37,7 @@ fn respond(request: FrontEndRequest, timing: Timing) -> Text {
 fn run_search(query: Query, timing: Timing) -> Text {
   answers = ask_rankers(query, timing.ranker_timeout)
   record_timeouts(answers.timed_out())
-  search = Search(answers, toss_coins(query.limit.ceil_div(2)), query.limit)
+  search = Search.draw(answers, query.limit)
   protocol.results_line(open_for_clicks(search, timing.click_window), search.results())
 }
 
@@ -83,6 +82,3 @@ fn ask_rankers(query: Query, timeout: Duration) -> Answers {
 fn ask(ranker: RankerName, query: Query, timeout: Duration) -> Answer {
   Answer { ranker, ranking: pool.ask(ranker, query, timeout) }
 }
-
-// These have to be unpredictable, since a caller who knew them would know who picked what.
-fn toss_coins(rounds: Size) -> List<Side> { List.filled_by(rounds, _ => Side.all[Random.below(2)]) }

@@ -1,5 +1,5 @@
-// One search's list and its clicks. Who picked what is private to this module, and only `outcome`
-// depends on it.
+// One search's list and its clicks. The coins and who picked what are private to this module, and
+// only `outcome` shows them.
 import server/store
 import ./draft { Pick, Side }
 import ./refusal { Refusal }
@@ -42,6 +42,30 @@ spec fn in_time(answers: Answers) -> Int {
     :alone(only) => if only.ranking is none { 0 } else { 1 }
     :rivals(left, right) => [left, right].count(answer => answer.ranking is not none)
   }
+}
+
+// Tosses the coins and builds the list. It can't wait or log, so it gives no coin away by that.
+pub fn Search.draw(answers: Answers, limit: Limit) -> Search uses Random {
+  // The list is built from these answers, and from coins that were tossed for this search.
+  claim before Search.new(drafted, coins, size) {
+    drafted == answers and size == limit and last toss_coins returned tossed and coins == tossed
+  }
+
+  claim if succeeds {
+    last Search.new returned search and identical(result, search)
+  }
+
+  Search(answers, toss_coins(limit.ceil_div(2)), limit)
+}
+
+// These have to be unpredictable, since a caller who knew them would know who picked what.
+fn toss_coins(rounds: Size) -> List<Side> {
+  // Each round has a fair toss of its own.
+  claim before Random.below(sides) { sides == 2 }
+  claim result.size == rounds and Random.below.calls.size == rounds
+  claim every round, coin in result { (coin is :left) == (Random.below.calls[round].result == 0) }
+
+  List.filled_by(rounds, _ => Side.all[Random.below(2)])
 }
 
 // `coins` has the winner of each round's toss.

@@ -11,6 +11,15 @@ fn verdict_after(clicks: Str) -> Verdict? {
   search.outcome()?.verdict
 }
 
+// The margin is seven standard deviations.
+test "the coins are fair, and each round has its own" {
+  var counts = Map<List<Side>, Int>()
+  for _ in 0..4_000 { counts.increment(toss_coins(2)) }
+
+  expect counts.size == 4
+  expect counts.all((_, count) => 800 < count < 1_200)
+}
+
 test "the ranker with more of its picks clicked wins" {
   expect verdict_after("") == :unclicked
   expect verdict_after("a") == :won_by(:left)
