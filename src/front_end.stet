@@ -25,6 +25,28 @@ pub fn serve(edit connection: listener.Connection, timing: Timing) {
 }
 
 fn respond(request: FrontEndRequest, timing: Timing) -> Text {
+  // A reply waits only for the rankers, the store and a look at memory, so no pause that's added
+  // here can show who picked what.
+  claim never uses tasks except [
+    ask_rankers,
+    pool.Workers,
+    state.save,
+    config.has_memory_for_growth,
+  ]
+  claim never uses Timer except [
+    ask_rankers,
+    pool.Workers,
+    state.save,
+    config.has_memory_for_growth,
+  ]
+
+  claim if succeeds {
+    match request {
+      :search(_) => last run_search returned reply and result == reply
+      :click(_, _) => result == "OK\n"
+    }
+  }
+
   match request {
     :search(query) => run_search(query, timing)
     :click(search_id, id) => {
@@ -35,6 +57,21 @@ fn respond(request: FrontEndRequest, timing: Timing) -> Text {
 }
 
 fn run_search(query: Query, timing: Timing) -> Text {
+  // The reply is the id and the list, and nothing else.
+  claim if succeeds {
+    any Search.draw returned search {
+      any open_for_clicks returned search_id {
+        result == protocol.results_line(search_id, search.results())
+      }
+    }
+  }
+
+  // That list is drawn once, from what the rankers answered.
+  claim Search.draw.calls.size <= 1
+  claim before Search.draw(drafted, limit) {
+    limit == query.limit and last ask_rankers returned given and drafted == given
+  }
+
   answers = ask_rankers(query, timing.ranker_timeout)
   record_timeouts(answers.timed_out())
   search = Search.draw(answers, query.limit)

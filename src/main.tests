@@ -172,9 +172,10 @@ test "a click needs an open search, and a result that it showed" {
 test "the caller's replies are the same whoever picked a result, and whether or not it counts" {
   with_relay(() => {
     connect(["old", "new"])
-    answers: List<(Str, Str)> = match each(0..3) {
+    answers: List<(Str, Str)> = match each(0..4) {
       0 => [("old", "a b"), ("new", "")]
       1 => [("old", ""), ("new", "a b")]
+      2 => [("old", "a b"), ("new", "a b")]
       else => [("new", "a b")]
     }
 

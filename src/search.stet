@@ -122,6 +122,7 @@ fn Search.unclicked(take picks: List<Pick>, rivals: Rivals?) -> Search {
 
 // The list, as the caller sees it.
 pub fn Search.results(self) -> List<ResultId> {
+  claim result.size == @picks.size and every at, pick in @picks { result[at] == pick.id }
   claim every later in 0..result.size { not result[..later].has(result[later]) }
 
   @picks.map(pick => pick.id)
@@ -137,7 +138,7 @@ pub proof fn pickers_are_hidden(one: Search, another: Search) {
 
 pub fn Search.click(edit self, id: ResultId) {
   // Whether a click is accepted depends only on the list that the caller saw.
-  claim succeeds == (old self).results().has(id)
+  claim if (old self).results().has(id) { succeeds } else { fails Refusal.not_shown }
 
   // An accepted click is remembered, and repeating it changes nothing.
   claim @picks == old @picks

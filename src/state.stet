@@ -128,6 +128,13 @@ pub fn State.open_search(edit self, search_id: Str, search: Search, closes_at: M
 }
 
 pub fn State.click(edit self, search_id: Str, id: ResultId, now: Moment) {
+  // What the caller is told depends only on the time and on the list that it saw.
+  claim if (old @searches).row(search_id) is some(open) and now < open.closes_at {
+    if open.search.results().has(id) { succeeds } else { fails Refusal.not_shown }
+  } else {
+    fails Refusal.expired
+  }
+
   var open = @searches.get(search_id) else fail Refusal.expired
   if now >= open.closes_at { fail Refusal.expired }
   open.search.click(id)
