@@ -368,3 +368,69 @@ test "a ranker that keeps losing is told that it's retired, and can't come back"
     expect report("RANKERS").ends_with("\nold workers=0 timeouts=0 retired_by=new")
   })
 }
+
+// Leaves "old" far enough behind to be retired, once these searches are tallied.
+fn whitewash_old() {
+  connect(["old", "new"])
+  for _ in 0..49 { search_and_click(both_answer, "x") }
+}
+
+const old_is_beaten = "OK 1\nnew wins=0 losses=49 ties=0 unclicked=0"
+
+test "a loser keeps answering while the ranker that beat it is away, and retires when it's back" {
+  with_relay(() => {
+    whitewash_old()
+    if each(true, false) {
+      close("new")
+    } else {
+      power_loss()
+      start([])
+      for name in ["site", "old", "new"] { close(name) }
+      connect(["old"])
+    }
+
+    wait_for_tallies()
+    expect report("CONTESTS old") == old_is_beaten
+    expect results_in(search([("old", "a b")])) == "a b"
+
+    // A ranker that hasn't beaten it is no stand-in for the winner.
+    expect send("third", "RANKER {red_token} third") == "OK"
+    expect receive("old") == ""
+
+    expect send("new", "RANKER {red_token} new") == "OK"
+    expect receive("old") == "ERR retired"
+  })
+}
+
+test "a winner that leaves while its last wins are being saved retires nobody" {
+  with_relay(() => {
+    whitewash_old()
+    set_disk_fault(:slow(2 * click_window))
+    wait_for_tallies()
+    close("new")
+    set_disk_fault(:ok)
+
+    wait(2 * click_window)
+    expect report("CONTESTS old") == old_is_beaten
+    expect results_in(search([("old", "a b")])) == "a b"
+  })
+}
+
+test "a retired ranker finishes the job that it holds, but isn't asked again, even as the last one" {
+  with_relay(() => {
+    whitewash_old()
+    close("new")
+    wait_for_tallies()
+    expect send("other-site", "FRONTEND {front_token}") == "OK"
+
+    expect post("site", "SEARCH 4 shoes\n") == ""
+    job = id_in(receive("old"))
+    expect send("new", "RANKER {red_token} new") == "OK"
+    wait(1s)
+    close("new")
+    expect send("other-site", "SEARCH 4 shoes") == "ERR no_rankers"
+
+    expect send_last("old", "RANKED {job} a b") == "ERR retired"
+    expect results_in(receive("site")) == "a b"
+  })
+}

@@ -2,7 +2,8 @@
 // rankers that are clearly losing.
 import tasks
 import ./pool
-import ./state { database }
+import ./state { database, Defeat, State }
+import ./terms { RankerName }
 
 const interval = 1s
 const batch_size = 500  // Searches and clicks wait while a batch is tallied.
@@ -29,11 +30,23 @@ fn close_due_searches() {
 }
 
 fn retire_losers() {
+  // Each retirement goes by the latest list of who's connected.
+  claim never uses State.retire_next except [retire_one]
+  claim before retire_one(present) {
+    last pool.connected_rankers returned connected and present == connected
+  }
+
   loop {
     connected = pool.connected_rankers()
     if database.state().next_defeat(connected) is none { return }
-    defeat = state.save((saved, _) => saved.retire_next(connected)) else return
+    defeat = retire_one(connected) else return
     pool.wake_workers(defeat.loser)
     Log.line("retired {defeat.loser}, which lost to {defeat.winner}")
   }
+}
+
+fn retire_one(connected: [RankerName]) -> Defeat? {
+  claim before State.retire_next(_, present) { present == connected }
+
+  state.save((saved, _) => saved.retire_next(connected))
 }

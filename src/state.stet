@@ -178,18 +178,37 @@ pub fn State.is_retired(self, name: RankerName) -> Bool {
 
 // Returns those of the connected rankers that may be given searches.
 pub fn State.contenders(self, connected: [RankerName]) -> List<RankerName> {
+  claim every name: RankerName {
+    result.has(name) == (connected.has(name) and @rankers.row(name)?.retired_by is none)
+  }
+
   connected.filter(name => not @is_retired(name))
 }
 
 // Finds a ranker to retire. The winner has to be a contender, so that someone is left to answer.
 pub fn State.next_defeat(self, connected: [RankerName]) -> Defeat? {
+  claim if result is some(defeat) { @is_defeat(defeat.loser, defeat.winner, connected) }
+  claim if result is none {
+    every loser: RankerName, winner: RankerName { not @is_defeat(loser, winner, connected) }
+  }
+
   for winner in @contenders(connected) {
-    for row in @tallies.all().under(winner) {
-      (_, loser) = row.key()
-      if row.value().reversed().is_clearly_losing() and not @is_retired(loser) {
-        return Defeat { loser, winner }
-      }
-    }
+    if @next_loser_to(winner) is some(loser) { return Defeat { loser, winner } }
+  }
+
+  none
+}
+
+fn State.next_loser_to(self, winner: RankerName) -> RankerName? {
+  claim if result is some(loser) {
+    @is_beaten(loser, winner)
+  } else {
+    every loser: RankerName { not @is_beaten(loser, winner) }
+  }
+
+  for row in @tallies.all().under(winner) {
+    (_, loser) = row.key()
+    if row.value().reversed().is_clearly_losing() and not @is_retired(loser) { return loser }
   }
 
   none
@@ -197,7 +216,33 @@ pub fn State.next_defeat(self, connected: [RankerName]) -> Defeat? {
 
 // Rankers retire one at a time, since each of several may be losing to the next.
 pub fn State.retire_next(edit self, connected: [RankerName]) -> Defeat? {
+  // Only that loser is retired, and its winner was connected and active.
+  claim if result is some(defeat) {
+    (old self).is_defeat(defeat.loser, defeat.winner, connected)
+      and @rankers.row(defeat.loser)?.retired_by == defeat.winner
+      and @rankers.differs_only_at(old @rankers, defeat.loser)
+  } else {
+    identical(self, old self)
+  }
+
   defeat = try @next_defeat(connected)
   @update_ranker(defeat.loser, ranker => { ranker.retired_by = defeat.winner })
   defeat
+}
+
+// Whether `loser` is due to be retired by `winner`.
+spec fn State.is_defeat(
+  self,
+  loser: RankerName,
+  winner: RankerName,
+  connected: [RankerName],
+) -> Bool {
+  connected.has(winner) and @rankers.row(winner)?.retired_by is none and @is_beaten(loser, winner)
+}
+
+// Whether `loser` is still active, and clearly losing to `winner`.
+spec fn State.is_beaten(self, loser: RankerName, winner: RankerName) -> Bool {
+  @rankers.row(loser)?.retired_by is none
+    and @tallies.row((winner, loser)) is some(tally)
+    and tally.reversed().is_clearly_losing()
 }
