@@ -3,6 +3,7 @@ import error
 import server/rules
 import server/saved_state
 import server/store
+import ./draft { Side }
 import ./refusal { Refusal }
 import ./search { Outcome, Search }
 import ./tally { Tally }
@@ -54,9 +55,10 @@ pub State is saved_state.Stored {
     )
     tx.guard_rule("a ranker stays with its team", teams_are_fixed)
 
-    tallied = after.tallies.total_change(before.tallies, tally => tally.searches())
-    is_tallied_once = tallied == 2 * counted_searches_closed(before, after)
-    tx.guard_rule("a search that counts is tallied once for each rival", is_tallied_once)
+    expected = tallies_after_closing(before, closed_outcomes(before, after))
+    is_tallied_once = expected.all(((name, rival), tally) => after.tally(name, rival) == tally)
+      and after.tallies.all_changes(before.tallies, (pair, _, _) => expected.has(pair))
+    tx.guard_rule("a search is tallied once, for its own rivals and verdict", is_tallied_once)
 
     rivals_agree = after.tallies.all_changes(
       before.tallies,
@@ -79,14 +81,37 @@ pub State is saved_state.Stored {
   }
 }
 
-fn counted_searches_closed(before: State, after: State) -> Int {
-  var closed = 0
+// Returns the outcome of each search that counts, and that this change closed.
+fn closed_outcomes(before: State, after: State) -> List<Outcome> {
+  var outcomes = List<Outcome>()
   _ = after.searches.all_changes(before.searches, (_, earlier, later) => {
-    if later is none and earlier is some(open) and open.search.outcome() is not none { closed += 1 }
+    if later is none and earlier?.search.outcome() is some(outcome) { outcomes.push(outcome) }
     true
   })
 
-  closed
+  outcomes
+}
+
+// Works out what these outcomes make of their rivals' tallies. It doesn't share that work with
+// `close_search`, which it checks.
+fn tallies_after_closing(
+  before: State,
+  outcomes: [Outcome],
+) -> Map<(RankerName, RankerName), Tally> {
+  var tallies = Map<(RankerName, RankerName), Tally>()
+  for Outcome { rivals, verdict } in outcomes {
+    for side in Side.all {
+      pair = if side is :left { (rivals.left, rivals.right) } else { (rivals.right, rivals.left) }
+      edit tally = tallies.get_or_insert(pair, before.tallies.get(pair) else Tally {})
+      match verdict {
+        :won_by(winner) => if winner == side { tally.wins += 1 } else { tally.losses += 1 }
+        :tied => tally.ties += 1
+        :unclicked => tally.unclicked += 1
+      }
+    }
+  }
+
+  tallies
 }
 
 // Makes one change, and waits until it's on disk. After `:try_later` it may or may not be.

@@ -1,4 +1,5 @@
 import ./samples { answer }
+import ./search { Verdict }
 
 test "a team that has used up its names can still use the old ones, and other teams go on" {
   var saved = State {}
@@ -53,11 +54,19 @@ test "a loser isn't retired while the ranker that beat it is away" {
 
 // ## Breaking `State.rules` on purpose
 
-// Starts from an open search "s", and a circle of whitewashes in which b has been retired.
+// Starts from a circle of whitewashes in which b has been retired, and these searches, all due:
+// - "s", between a and b, with no clicks
+// - "won", in which a beat b
+// - "lost", in which c beat a
+// - "alone", which counts for nobody
 fn is_allowed(make_edit: fn(edit State)) -> Bool {
   var before = state_with_whitewashes([("a", "b"), ("b", "c"), ("c", "a")])
   _ = before.retire_next(["a"])
   before.open_search("s", sample_search(), noon)
+  before.open_search("won", sample_search(), noon)
+  before.open_search("lost", Search(:rivals(answer("a", "y"), answer("c", "x")), [:left], 2), noon)
+  before.open_search("alone", Search(:alone(answer("a", "x")), [:left], 2), noon)
+  for search_id in ["won", "lost", "alone"] { before.click(search_id, "x", noon - 1s) }
 
   var after = copy before, tx = saved_state.fake_tx("", noon)
   make_edit(edit after)
@@ -77,6 +86,48 @@ test "a search can't be dropped or invented, or credited to both sides" {
     saved.searches.remove("s")
     saved.tallies.put(("a", "b"), Tally { wins: 101 })
     saved.tallies.put(("b", "a"), Tally { wins: 1, losses: 100 })
+  })
+}
+
+// Removes a search, and adds this verdict to both of this pair's rows.
+fn State.close_as(
+  edit self,
+  search_id: Str,
+  left: RankerName,
+  right: RankerName,
+  verdict: Verdict,
+) {
+  @searches.remove(search_id)
+  var tally = @tally(left, right)
+  tally.record(verdict)
+  @tallies.put((left, right), tally)
+  @tallies.put((right, left), tally.reversed())
+}
+
+test "a search can be tallied only for its own pair, and with its own verdict" {
+  (left, right) = each(("a", "b"), ("b", "a"), ("a", "c"), ("c", "b"), ("a", "a"))
+  verdict = each(Verdict.won_by(:left), Verdict.won_by(:right), Verdict.tied, Verdict.unclicked)
+  is_right = (left, right, verdict) is ("a", "b", :won_by(:left)) | ("b", "a", :won_by(:right))
+
+  expect is_allowed(saved => saved.close_as("won", left, right, verdict)) == is_right
+  expect not is_allowed(saved => saved.close_as("alone", left, right, verdict))
+}
+
+test "searches that close together can't trade verdicts" {
+  expect is_allowed(saved => {
+    for search_id in ["s", "won", "lost", "alone"] { saved.close_search(search_id) }
+  })
+
+  expect not is_allowed(saved => {
+    saved.close_as("won", "a", "b", :won_by(:right))
+    saved.close_as("lost", "a", "c", :won_by(:left))
+  })
+}
+
+test "a tally can't move without a search, even if its total stays the same" {
+  expect not is_allowed(saved => {
+    saved.tallies.put(("a", "b"), Tally { wins: 99, losses: 1 })
+    saved.tallies.put(("b", "a"), Tally { wins: 1, losses: 99 })
   })
 }
 

@@ -3,8 +3,6 @@ import ./search { Verdict }
 
 pub data Tally { wins: Size = 0, losses: Size = 0, ties: Size = 0, unclicked: Size = 0 }
 
-pub fn Tally.searches(self) -> Int { @wins + @losses + @ties + @unclicked }
-
 // How many searches had a winner.
 pub fn Tally.decided(self) -> Int { @wins + @losses }
 
@@ -18,7 +16,6 @@ pub fn Tally.reversed(self) -> Tally {
 
 // Adds a search in which this ranker was on the left.
 pub fn Tally.record(edit self, verdict: Verdict) {
-  claim @searches() == (old self).searches() + 1
   claim @wins == old @wins + if verdict is :won_by(:left) { 1 } else { 0 }
   claim @losses == old @losses + if verdict is :won_by(:right) { 1 } else { 0 }
   claim @ties == old @ties + if verdict is :tied { 1 } else { 0 }
