@@ -11,7 +11,10 @@ limits src/main.stet
   only src/search may use src/draft.interleave
   only src/search may use src/search.Search.new
   only src/state may use src/search.Search.outcome
+  only src/state may use src/search.Search.keeps
   only src/engineer may use src/protocol.contest_row
 
   // The referee is proved to pass the rankers that are connected.
   only src/referee may use src/state.State.retire_next
+
+  nobody may use saved_state.Tx.skip_proof

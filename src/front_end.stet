@@ -82,9 +82,7 @@ fn record_timeouts(rankers: [RankerName]) {
   if rankers.is_empty() { return }
 
   // `save` logs a failure, which is no reason to hold back the other ranker's results.
-  state.save((saved, _) => {
-    for name in rankers { saved.record_timeout(name) }
-  }) catch _ {}
+  state.save((saved, _) => saved.record_timeouts(rankers)) catch _ {}
 }
 
 // Returns the search's id, or none if it couldn't be saved. People still get their results then,

@@ -154,6 +154,13 @@ pub fn Search.click(edit self, id: ResultId) {
   @clicked[position] = true
 }
 
+// Whether this is the same search as `earlier`, with all of its clicks.
+pub fn Search.keeps(self, earlier: Search) -> Bool {
+  @picks == earlier.picks
+    and @rivals == earlier.rivals
+    and every at, was_clicked in earlier.clicked { @clicked[at] or not was_clicked }
+}
+
 // Returns none if the search counts for nobody.
 pub fn Search.outcome(self) -> Outcome? {
   claim result?.rivals == @rivals

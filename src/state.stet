@@ -53,7 +53,21 @@ pub State is saved_state.Stored {
       before.rankers,
       (_, earlier, later) => earlier is none or earlier?.team == later?.team,
     )
-    tx.guard_rule("a ranker stays with its team", teams_are_fixed)
+    kept_teams = tx.keeps_rule("a ranker stays with its team", teams_are_fixed)
+    proved require kept_teams
+
+    clicks_are_kept = after.searches.all_changes(
+      before.searches,
+      (_, earlier, later) => match (earlier, later) {
+        (none, _) => true
+        (some(was), some(now)) =>
+          tx.now < was.closes_at and now.closes_at == was.closes_at and now.search.keeps(was.search)
+        (some(was), none) => was.closes_at <= tx.now
+      },
+    )
+    kept_clicks =
+      tx.keeps_rule("a search only gains clicks until its window closes", clicks_are_kept)
+    proved require kept_clicks
 
     expected = tallies_after_closing(before, closed_outcomes(before, after))
     is_tallied_once = expected.all(((name, rival), tally) => after.tally(name, rival) == tally)
@@ -136,8 +150,16 @@ pub fn State.enroll(edit self, name: RankerName, team: Str) {
   @rankers.insert(name, Ranker { team })
 }
 
-pub fn State.record_timeout(edit self, name: RankerName) {
-  @update_ranker(name, ranker => { ranker.timeouts += 1 })
+pub fn State.record_timeouts(edit self, names: [RankerName]) {
+  for name in names {
+    invariant @rankers.has_same_origin(old @rankers)
+    invariant every other: RankerName {
+      @rankers.row(other)?.team == (old @rankers).row(other)?.team
+        and @rankers.row(other)?.retired_by == (old @rankers).row(other)?.retired_by
+    }
+
+    @update_ranker(name, ranker => { ranker.timeouts += 1 })
+  }
 }
 
 fn State.update_ranker(edit self, name: RankerName, make_edit: fn(edit Ranker)) {

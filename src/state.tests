@@ -54,12 +54,13 @@ test "a loser isn't retired while the ranker that beat it is away" {
 
 // ## Breaking `State.rules` on purpose
 
-// Starts from a circle of whitewashes in which b has been retired, and these searches, all due:
+// Starts from a circle of whitewashes in which b has been retired, and these searches, which are
+// due at noon:
 // - "s", between a and b, with no clicks
 // - "won", in which a beat b
 // - "lost", in which c beat a
 // - "alone", which counts for nobody
-fn is_allowed(make_edit: fn(edit State)) -> Bool {
+fn is_allowed(now: Moment = noon, make_edit: fn(edit State)) -> Bool {
   var before = state_with_whitewashes([("a", "b"), ("b", "c"), ("c", "a")])
   _ = before.retire_next(["a"])
   before.open_search("s", sample_search(), noon)
@@ -68,7 +69,7 @@ fn is_allowed(make_edit: fn(edit State)) -> Bool {
   before.open_search("alone", Search(:alone(answer("a", "x")), [:left], 2), noon)
   for search_id in ["won", "lost", "alone"] { before.click(search_id, "x", noon - 1s) }
 
-  var after = copy before, tx = saved_state.fake_tx("", noon)
+  var after = copy before, tx = saved_state.fake_tx("", now)
   make_edit(edit after)
   saved_state.run_rules(before, after, edit tx)
   tx.broken_rule is none
@@ -129,6 +130,28 @@ test "a tally can't move without a search, even if its total stays the same" {
     saved.tallies.put(("a", "b"), Tally { wins: 99, losses: 1 })
     saved.tallies.put(("b", "a"), Tally { wins: 1, losses: 99 })
   })
+}
+
+test "a search can't close early, or take a click late" {
+  expect not is_allowed(noon - 1ms, saved => saved.close_search("s"))
+  expect is_allowed(noon - 1ms, saved => saved.click("won", "y", noon - 1ms))
+  expect not is_allowed(saved => saved.click("won", "y", noon - 1ms))
+}
+
+test "an open search can't lose a click, or change its pickers, its rivals or its window" {
+  (a, b, c) = (answer("a", "x y"), answer("b", "x y"), answer("c", "x y"))
+  reopened = each(
+    ("won", sample_search(), noon),
+    ("s", Search(:rivals(a, b), [:right], 2), noon),
+    ("s", Search(:rivals(a, c), [:left], 2), noon),
+    ("s", sample_search(), noon + 1s),
+  )
+  (search_id, search, closes_at) = reopened
+
+  expect not is_allowed(noon - 1ms, saved => saved.searches.put(search_id, OpenSearch {
+    search,
+    closes_at,
+  }))
 }
 
 test "a ranker can't change teams, return, or be retired without a clear loss to an active rival" {
