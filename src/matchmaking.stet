@@ -39,6 +39,13 @@ pub fn choose_rivals(
 ) -> Rivals {
   require contenders.size >= 2
 
+  // They're two different contenders.
+  claim any left in 0..contenders.size {
+    any right in 0..contenders.size {
+      left != right and result.left == contenders[left] and result.right == contenders[right]
+    }
+  }
+
   loop {
     left = Random.below(contenders.size)
     right = (left + 1 + Random.below(contenders.size - 1)) % contenders.size

@@ -92,8 +92,23 @@ pub State is saved_state.Stored {
       "only a clear loss to an active rival retires a ranker, for good",
       retirements_are_fair,
     )
+
+    // No change breaks the two rules above, starting from a relay with no data.
+    if not tx.skips_proof {
+      proved require if before.has_mirrored_tallies() { after.has_mirrored_tallies() }
+      proved require if before.has_mirrored_tallies() { retirements_are_fair }
+    }
   }
 }
+
+// Each ranker's wins are its rival's losses, in every contest.
+spec fn State.has_mirrored_tallies(self) -> Bool {
+  every name: RankerName, rival: RankerName {
+    @tally(name, rival) == @tally(rival, name).reversed()
+  }
+}
+
+pub proof fn new_tallies_are_mirrored() { claim State {}.has_mirrored_tallies() }
 
 // Returns the outcome of each search that counts, and that this change closed.
 fn closed_outcomes(before: State, after: State) -> List<Outcome> {
@@ -199,6 +214,7 @@ pub fn State.close_search(edit self, search_id: Str) {
   @searches.remove(search_id)
 
   Outcome { rivals, verdict } = open.search.outcome() else return
+  if rivals.left == rivals.right { panic("a ranker never meets itself") }
   var tally = @tally(rivals.left, rivals.right)
   tally.record(verdict)
   @tallies.put((rivals.left, rivals.right), tally)
