@@ -95,9 +95,7 @@ test "when both rankers pick in a list, no reply or delay depends on who picked 
 
       // The pickers did differ, since the same clicks give wins, losses and ties.
       _ = tasks.sleep(timing.click_window)
-      state.save((saved, tx) => {
-        for search_id in saved.due_searches(tx.now, 100) { saved.close_search(search_id) }
-      })
+      state.save((saved, tx) => saved.close_due_searches(tx.now, 100))
 
       tally = database.state().tally("old", "new")
       expect tally.wins > 0 and tally.losses > 0 and tally.ties > 0

@@ -24,7 +24,7 @@ fn close_due_searches() {
   while not database.state().due_searches(Clock.now(), 1).is_empty() {
     state.save((saved, tx) => {
       tx.allow_when_full()  // This is what makes room.
-      for search_id in saved.due_searches(tx.now, batch_size) { saved.close_search(search_id) }
+      saved.close_due_searches(tx.now, batch_size)
     })
   }
 }

@@ -5,7 +5,7 @@ import server/saved_state
 import server/store
 import ./draft { Side }
 import ./refusal { Refusal }
-import ./search { Outcome, Search }
+import ./search { Outcome, Search, Verdict }
 import ./tally { Tally }
 import ./terms { RankerName, ResultId }
 
@@ -93,8 +93,12 @@ pub State is saved_state.Stored {
       retirements_are_fair,
     )
 
-    // No change breaks the two rules above, starting from a relay with no data.
+    // No change breaks the last three rules, starting from a relay with no data.
     if not tx.skips_proof {
+      proved require if before.has_mirrored_tallies() {
+        after.closes_nothing(before) or after.only_tallies(before)
+      }
+
       proved require if before.has_mirrored_tallies() { after.has_mirrored_tallies() }
       proved require if before.has_mirrored_tallies() { retirements_are_fair }
     }
@@ -109,6 +113,32 @@ spec fn State.has_mirrored_tallies(self) -> Bool {
 }
 
 pub proof fn new_tallies_are_mirrored() { claim State {}.has_mirrored_tallies() }
+
+spec fn State.closes_nothing(self, before: State) -> Bool {
+  identical(@tallies, before.tallies) and every search_id: Text {
+    if before.searches.row(search_id) is not none { @searches.row(search_id) is not none }
+  }
+}
+
+// Searches were only removed, and each count in each tally grew by those that it's a count of.
+spec fn State.only_tallies(self, before: State) -> Bool {
+  (every search_id: Text {
+    @searches.row(search_id) is none or @searches.row(search_id) == before.searches.row(search_id)
+  })
+    and every name: RankerName, rival: RankerName, verdict: Verdict {
+      @searches.sum_change(before.searches, open => share(open.search, name, rival, verdict))
+        == before.tally(name, rival).count_of(verdict) - @tally(name, rival).count_of(verdict)
+    }
+}
+
+// This is 1 if the search was between these two and has this verdict, with `name` on the left.
+spec fn share(search: Search, name: RankerName, rival: RankerName, verdict: Verdict) -> Int {
+  Outcome { rivals, verdict: own } = search.outcome() else return 0
+  mirrored: Verdict = if own is :won_by(side) { :won_by(side.other()) } else { own }
+  is_same = rivals.left == name and rivals.right == rival and verdict == own
+  is_swapped = rivals.left == rival and rivals.right == name and verdict == mirrored
+  if is_same or is_swapped { 1 } else { 0 }
+}
 
 // Returns the outcome of each search that counts, and that this change closed.
 fn closed_outcomes(before: State, after: State) -> List<Outcome> {
@@ -208,8 +238,23 @@ pub fn State.due_searches(self, now: Moment, limit: Size) -> List<Text> {
   @searches.all_by(it => it.closes_at).through(now).limit(limit).keys()
 }
 
+// Closes up to `limit` searches whose windows have closed.
+pub fn State.close_due_searches(edit self, now: Moment, limit: Size) {
+  claim if (old self).has_mirrored_tallies() { @has_mirrored_tallies() and @only_tallies(old self) }
+
+  for search_id in @due_searches(now, limit) {
+    invariant if (old self).has_mirrored_tallies() {
+      @has_mirrored_tallies() and @only_tallies(old self)
+    }
+
+    @close_search(search_id)
+  }
+}
+
 // A search is tallied only now, since until its last click the verdict could still change.
-pub fn State.close_search(edit self, search_id: Str) {
+fn State.close_search(edit self, search_id: Str) {
+  claim if (old self).has_mirrored_tallies() { @has_mirrored_tallies() and @only_tallies(old self) }
+
   open = @searches.get(search_id) else panic("only an open search can be closed")
   @searches.remove(search_id)
 

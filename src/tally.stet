@@ -14,6 +14,16 @@ pub fn Tally.reversed(self) -> Tally {
   Tally { ..self, wins: @losses, losses: @wins }
 }
 
+// How many searches had this verdict, with this ranker on the left.
+pub spec fn Tally.count_of(self, verdict: Verdict) -> Int {
+  match verdict {
+    :won_by(:left) => @wins
+    :won_by(:right) => @losses
+    :tied => @ties
+    :unclicked => @unclicked
+  }
+}
+
 // Adds a search in which this ranker was on the left.
 pub fn Tally.record(edit self, verdict: Verdict) {
   claim @wins == old @wins + if verdict is :won_by(:left) { 1 } else { 0 }
