@@ -434,3 +434,15 @@ test "a retired ranker finishes the job that it holds, but isn't asked again, ev
     expect results_in(receive("site")) == "a b"
   })
 }
+
+test "a loser is retired even if more searches fall due during every save" {
+  with_relay(() => {
+    whitewash_old()
+    last_win_is_due = checkpoint().at + click_window.ms()
+    for _ in 0..60 { _ = search(both_answer) }
+
+    set_disk_fault(:slow(2s))
+    wait(Duration.from_ms(last_win_is_due - checkpoint().at) + 10s)
+    expect receive("old", 10ms) == "ERR retired"
+  })
+}

@@ -20,8 +20,11 @@ pub fn run() {
   }
 }
 
+// Under steady traffic more fall due during every save, so this stops once it has closed those that
+// were due when it began. The clock may be set back meanwhile.
 fn close_due_searches() {
-  while not database.state().due_searches(Clock.now(), 1).is_empty() {
+  began = Clock.now()
+  while not database.state().due_searches(min(began, Clock.now()), 1).is_empty() {
     state.save((saved, tx) => {
       tx.allow_when_full()  // This is what makes room.
       saved.close_due_searches(tx.now, batch_size)
