@@ -7,8 +7,8 @@ import ./pool
 import ./protocol { FrontEndRequest }
 import ./refusal { Refusal }
 import ./search { Answer, Answers, Search }
-import ./state { database }
-import ./terms { Query, RankerName }
+import ./state { database, State }
+import ./terms { Query, RankerName, ResultId }
 
 pub data Timing { ranker_timeout: Duration, click_window: Duration }
 
@@ -43,17 +43,25 @@ fn respond(request: FrontEndRequest, timing: Timing) -> Text {
   claim if succeeds {
     match request {
       :search(_) => last run_search returned reply and result == reply
-      :click(_, _) => result == "OK\n"
+      :click(search_id, id) => result == "OK\n" and save_click(search_id, id) returned _
     }
   }
 
   match request {
     :search(query) => run_search(query, timing)
     :click(search_id, id) => {
-      state.save((saved, tx) => saved.click(search_id, id, tx.now))
+      save_click(search_id, id)
       "OK\n"
     }
   }
+}
+
+fn save_click(search_id: Str, id: ResultId) {
+  // It succeeds only if the store has saved this click.
+  claim if succeeds { state.save returned _ }
+  claim if succeeds { State.click(_, search_id, id, _) returned _ }
+
+  state.save((saved, tx) => saved.click(search_id, id, tx.now))
 }
 
 fn run_search(query: Query, timing: Timing) -> Text {
@@ -115,5 +123,9 @@ fn ask_rankers(query: Query, timeout: Duration) -> Answers {
 }
 
 fn ask(ranker: RankerName, query: Query, timeout: Duration) -> Answer {
+  // A ranking, or a timeout, is put down to the ranker that was asked.
+  claim result.ranker == ranker
+  claim last pool.ask(ranker, query, timeout) returned ranking and result.ranking == ranking
+
   Answer { ranker, ranking: pool.ask(ranker, query, timeout) }
 }

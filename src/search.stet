@@ -44,6 +44,13 @@ spec fn in_time(answers: Answers) -> Int {
   }
 }
 
+spec fn first_ranking(answers: Answers) -> Ranking? {
+  match answers {
+    :alone(only) => only.ranking
+    :rivals(left, right) => if left.ranking is none { right.ranking } else { left.ranking }
+  }
+}
+
 // Tosses the coins and builds the list. It can't wait or log, so it gives no coin away by that.
 pub fn Search.draw(answers: Answers, limit: Limit) -> Search uses Random {
   // The list is built from these answers, and from coins that were tossed for this search.
@@ -87,6 +94,11 @@ pub fn Search.new(answers: Answers, coins: [Side], limit: Limit) -> Search {
       and left.ranking is some(left_ranking)
       and right.ranking is some(right_ranking) {
     result.picks == draft.interleave(left_ranking, right_ranking, coins, limit)
+  }
+
+  // With one ranking, the list is that ranker's own.
+  claim if succeeds and in_time(answers) == 1 and first_ranking(answers) is some(only) {
+    result.picks == draft.interleave(only, [], coins, limit)
   }
 
   // Nobody starts with credit, and a ranker can earn it only by a result that it returned.
@@ -152,6 +164,10 @@ pub fn Search.click(edit self, id: ResultId) {
 
   position = @picks.find_where(pick => pick.id == id) else fail Refusal.not_shown
   @clicked[position] = true
+}
+
+pub spec fn Search.was_clicked(self, id: Str) -> Bool {
+  any at, pick in @picks { pick.id == id and @clicked[at] }
 }
 
 // Whether this is the same search as `earlier`, with all of its clicks.

@@ -175,6 +175,8 @@ fn tallies_after_closing(
 
 // Makes one change, and waits until it's on disk. After `:try_later` it may or may not be.
 pub fn save<T: Copy + Owned>(apply: saved_state.Edit<State, T, Refusal>) -> T {
+  claim if succeeds { saved_state.Database.change returned _ }
+
   database.change(rules.no_caller(), apply) catch error.Error(failure) {
     Log.line("can't save a change: {failure}")
     fail Refusal.try_later
@@ -225,6 +227,17 @@ pub fn State.click(edit self, search_id: Str, id: ResultId, now: Moment) {
     if open.search.results().has(id) { succeeds } else { fails Refusal.not_shown }
   } else {
     fails Refusal.expired
+  }
+
+  // An accepted click is stored, in that search alone, and a repeated one changes nothing.
+  claim if succeeds {
+    @searches.differs_only_at(old @searches, search_id)
+      and (old @searches).row(search_id) is some(was)
+      and @searches.row(search_id) is some(open)
+      and (every other: ResultId {
+        open.search.was_clicked(other) == (was.search.was_clicked(other) or other == id)
+      })
+      and if was.search.was_clicked(id) { open == was }
   }
 
   var open = @searches.get(search_id) else fail Refusal.expired
