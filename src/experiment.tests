@@ -1,0 +1,149 @@
+// Runs generated experiments through the real main, beside a plain model of the spec.
+import server/scenarios { close, power_loss, start, wait }
+import ./clients {
+  click_window, connect, id_in, post, receive, report, results_in, send, with_relay,
+}
+
+with scenarios
+
+// Each ranker's results begin with its name, so the model can see who picked them.
+table Ranker | results: Str {
+  ash        | "ash-1 ash-2 ash-3"
+  elm        | "elm-1 elm-2 elm-3"
+  oak        | "oak-1"
+}
+
+type Position = Int where 0 <= it < 4
+type Clicks = List<Position> where it.size <= 4
+type Age = Int where 0 <= it < 3  // How many searches have been made since.
+
+type Action = search(late: Ranker?, clicks: Clicks) | click(Age, Position) | close_windows | crash
+
+// These few take less time than a click window, so only `:close_windows` closes one.
+type Actions = List<Action> where it.size <= 12
+
+data ModelSearch {
+  id: Text,
+  results: List<Text>,
+  in_time: List<Ranker>,
+  clicked: Set<Text> = Set(),
+  is_open: Bool = true,
+}
+
+fn ModelSearch.click(edit self, position: Position) {
+  id = @results.get(position) else "unseen"
+  reply = send("site", "CLICK {@id} {id}")
+  expect reply
+    == if not @is_open { "ERR expired" } else if id == "unseen" { "ERR not_shown" } else { "OK" }
+  if reply == "OK" { @clicked.add(id) }
+}
+
+fn ModelSearch.credit(self, ranker: Ranker) -> Int {
+  @clicked.count(id => id.starts_with(ranker.name))
+}
+
+// Makes a search. If `late` is asked, it answers only after the front end has had its reply.
+fn make_search(late: Ranker?) -> ModelSearch {
+  expect post("site", "SEARCH 4 shoes\n") == ""
+  var in_time = List<Ranker>(), late_answers = List<(Ranker, Text)>()
+  for ranker in Ranker.all {
+    job = receive(ranker.name, 10ms)
+    if job == "" { continue }
+    answer = "RANKED {id_in(job)} {ranker.results}\n"
+    if late == ranker {
+      late_answers.push((ranker, answer))
+    } else {
+      expect post(ranker.name, answer) == ""
+      in_time.push(ranker)
+    }
+  }
+
+  reply = receive("site")
+  for (ranker, answer) in late_answers { expect post(ranker.name, answer) == "" }
+  expect in_time.size + late_answers.size == 2
+
+  results: List<Text> = results_in(reply).words().map(id => copy id)
+  offered = in_time.map(ranker => ranker.results).join(" ").words().list()
+  expect Set.of(results).size == results.size and results.size == min(4, offered.size)
+  expect results.all(id => offered.has(id))
+  ModelSearch { id: id_in(reply), results, in_time }
+}
+
+fn contests(model: [ModelSearch], ranker: Ranker) -> Text {
+  var rows = List<Text>()
+  for rival in Ranker.all.filter(other => other != ranker) {
+    met = model.filter(search => {
+      not search.is_open and search.in_time.has(ranker) and search.in_time.has(rival)
+    })
+
+    if met.is_empty() { continue }
+
+    wins = met.count(search => search.credit(ranker) > search.credit(rival))
+    losses = met.count(search => search.credit(ranker) < search.credit(rival))
+    unclicked = met.count(search => search.clicked.is_empty())
+    ties = met.size - wins - losses - unclicked
+    rows.push("\n{rival.name} wins={wins} losses={losses} ties={ties} unclicked={unclicked}")
+  }
+
+  "OK {rows.size}" + rows.join("")
+}
+
+fn close_windows(edit model: List<ModelSearch>) {
+  wait(click_window + 2s)
+  for edit search in model { search.is_open = false }
+  for ranker in Ranker.all {
+    expect report("CONTESTS {ranker.name}") == contests(model, ranker)
+  }
+}
+
+fn check_experiment(actions: [Action]) {
+  names = Ranker.all.map(ranker => ranker.name)
+  with_relay(() => {
+    connect(names)
+    var model = List<ModelSearch>()
+    for action in actions {
+      match action {
+        :search(late, clicks) => {
+          var search = make_search(late)
+          for position in clicks { search.click(position) }
+          model.push(search)
+        }
+        :click(age, position) => if age < model.size { model[model.size - 1 - age].click(position) }
+        :close_windows => close_windows(edit model)
+        :crash => {
+          power_loss()
+          start([])
+          close("site")
+          for name in names { close(name) }
+          connect(names)
+        }
+      }
+    }
+
+    close_windows(edit model)
+  })
+}
+
+test "three rankers' tallies agree with a plain model" (actions: Actions) {
+  check_experiment(actions)
+}
+
+test "they agree when every pair has searches in one batch, across crashes" {
+  var actions = List<Action>()
+  for _ in 0..6 {
+    actions.extend([
+      :search(none, [0, 0, 1]),
+      :search(none, [2]),
+      :search(none, []),
+      :search(:elm, [0, 3]),
+      :search(none, [1, 2, 3]),
+      :crash,
+      :click(0, 0),
+      :click(2, 1),
+      :close_windows,
+      :click(1, 0),
+    ])
+  }
+
+  check_experiment(actions)
+}
