@@ -1,9 +1,11 @@
 // These tests run the real main on a simulated network, disk and clock.
 import tasks
-import server/scenarios { checkpoint, close, power_loss, send_sigterm, set_disk_fault, start, wait }
+import server/scenarios {
+  checkpoint, close, move_clock, power_loss, send_sigterm, set_disk_fault, start, wait,
+}
 import ./clients {
-  answer_next_job, blue_token, click_window, connect, front_token, id_in, post, receive, red_token,
-  report, results_in, search, send, send_last, with_relay,
+  answer_next_job, blue_token, click_window, connect, engineer_token, front_token, id_in, post,
+  receive, red_token, report, results_in, search, send, send_last, with_relay,
 }
 
 with scenarios
@@ -19,6 +21,19 @@ test "a connection has to begin with a greeting and a token for its role" {
     expect send_last("e", "RANKER {front_token} old") == "ERR denied"
     expect send_last("f", "FRONTEND {red_token}") == "ERR denied"
     expect send("g", "RANKER {red_token} old") == "OK"
+  })
+}
+
+test "a malformed request ends its connection, in any role" {
+  with_relay(() => {
+    (greeting, request) = each(
+      ("FRONTEND {front_token}", "CLICK id"),
+      ("FRONTEND {front_token}", "CLICK id a b"),
+      ("ENGINEER {engineer_token}", "SEARCH 4 shoes"),
+      ("RANKER {red_token} old", "CONTESTS old"),
+    )
+    expect send("client", greeting) == "OK"
+    expect send_last("client", request) == "ERR bad_line"
   })
 }
 
@@ -321,6 +336,58 @@ test "whatever fails, a search is tallied once, with every click that was confir
     was_kept = listing == "OK 1\nold wins=1 losses=0 ties=0 unclicked=0"
     was_dropped = listing == "OK 1\nold wins=0 losses=0 ties=0 unclicked=1"
     expect was_kept or (was_dropped and reply != "OK")
+  })
+}
+
+test "a repeated click isn't confirmed while the first is still on its way to the disk" {
+  with_relay(() => {
+    connect(["old", "new"])
+    id = id_in(search(both_answer))
+    expect send("again", "FRONTEND {front_token}") == "OK"
+
+    set_disk_fault(:slow(30s))
+    expect post("site", "CLICK {id} x\n") == ""
+    expect send("again", "CLICK {id} x") == ""
+    set_disk_fault(:ok)
+    expect receive("again", 1m) == "OK"
+  })
+}
+
+test "of the clicks that race with the end of the window, just the confirmed ones count" {
+  with_relay(() => {
+    connect(["old", "new"])
+    for clicked in ["a", "x"] { expect send(clicked, "FRONTEND {front_token}") == "OK" }
+    id = id_in(search(both_answer))
+
+    // The window began a little before that reply. One click comes just inside it, and the disk
+    // is still saving that when the window closes and the other comes.
+    wait(click_window - 1s)
+    set_disk_fault(:slow(3s))
+    replies = simulate(only: [], () => {
+      tasks.map([("x", 0s), ("a", 1s)], ((clicked, delay)) => {
+        wait(delay)
+        send(clicked, "CLICK {id} {clicked}")
+      })
+    })
+
+    expect replies == ["OK", "ERR expired"]
+
+    wait_for_tallies()
+    expect report("CONTESTS new") == "OK 1\nold wins=1 losses=0 ties=0 unclicked=0"
+  })
+}
+
+test "setting the clock back doesn't reopen a search, or tally it again" {
+  with_relay(() => {
+    connect(["old", "new"])
+    id = id_in(search(both_answer))
+    wait_for_tallies()
+    move_clock(-1h)
+    expect send("site", "CLICK {id} x") == "ERR expired"
+
+    search_and_click(both_answer, "a")
+    wait_for_tallies()
+    expect report("CONTESTS new") == "OK 1\nold wins=0 losses=1 ties=0 unclicked=1"
   })
 }
 

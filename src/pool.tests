@@ -39,6 +39,37 @@ test "a late answer isn't taken for this search's or the next one's" {
   expect ask_during(() => seat.answer(JobId(1), ranking("late"))) is none
 }
 
+test "an answer counts until the timeout, and not a millisecond after" {
+  seat = join("old")
+  (delay, is_in_time) = each((999ms, true), (1_001ms, false))
+  (answer, _) = tasks.all(
+    () => ask("old", query, 1s),
+    () => {
+      _ = tasks.sleep(delay)
+      seat.answer(JobId(1), ranking("a"))
+    },
+  )
+
+  expect answer == if is_in_time { ranking("a") } else { none }
+}
+
+test "a ranker is connected until its last worker leaves" {
+  tasks.all(
+    () => {
+      _seat = join("old")
+      _ = tasks.sleep(1s)
+    },
+    () => {
+      _seat = join("old")
+      expect connected_rankers() == ["old"]
+      _ = tasks.sleep(2s)
+      expect connected_rankers() == ["old"] and worker_count("old") == 1
+    },
+  )
+
+  expect connected_rankers().is_empty()
+}
+
 test "a search stops waiting when its worker leaves" {
   began = Clock.monotonic()
   (_, answer) = tasks.all(
