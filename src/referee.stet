@@ -9,6 +9,8 @@ const interval = 1s
 const batch_size = 500  // Searches and clicks wait while a batch is tallied.
 
 pub fn run() {
+  claim never uses State.retire_next except [retire_losers]
+
   while tasks.sleep(interval) is :woke {
     // Whatever a failed round leaves undone is still due in the next.
     tasks.isolated(() => {
