@@ -199,7 +199,7 @@ pub fn State.enroll(edit self, name: RankerName, team: Str) {
 
 pub fn State.record_timeouts(edit self, names: [RankerName]) {
   for name in names {
-    invariant @rankers.has_same_origin(old @rankers)
+    // `State.rules` is proved from this.
     invariant every other: RankerName {
       @rankers.row(other)?.team == (old @rankers).row(other)?.team
         and @rankers.row(other)?.retired_by == (old @rankers).row(other)?.retired_by
