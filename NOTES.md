@@ -22,6 +22,8 @@
 - With only one active ranker connected, it answers alone, and the search counts for nobody.
 - Equal numbers of clicks make a tie. Ties and unclicked searches don't affect traffic or retirement.
 - Searches are tallied, and losers retired, about once a second.
+- A winner has to be connected when a retirement is decided. If it leaves while that's being saved,
+  the retirement stands.
 - A search's reply waits for the disk, so that its id survives a crash.
 - A name belongs to the team that first used it, and each team may use 10,000.
 - Retirement is final, and tallies are never reset, so a changed ranker needs a new name.

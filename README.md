@@ -84,27 +84,54 @@ or about 220 to 330, or about 4,760 to 5,240. The odds suppose that searches are
 
 ## What's proved
 
-These are about the functions that build a list, credit its clicks and judge a tally.
-- No result appears twice in a list.
+A proof covers the calls that return, and takes the store and the random numbers on trust.
+
+**The list**
+- No result appears twice.
 - Neither ranker gets more than one pick ahead while both have results left, and until one runs out
   the coin says who opens each round. Each pick is its ranker's best unused result, and a list is
-  short only if both ran out.
-- Two lists with the same results look the same and accept the same clicks, whoever picked what.
-- An accepted click is recorded, and repeating it changes nothing. Nobody wins a search without a
-  click on a result that they returned and picked.
+  short only if both ran out. If just one ranker answered, the list is its own.
+- Each round of each search has its own toss, at even odds.
+
+**Who picked what**
+- The reply to a search is made from its id and its results alone. The reply to a click is `OK` or a
+  refusal, and unless a save fails, which it is depends only on the time and on that list.
+- The code that works out a reply waits only for the rankers, the store and a look at free memory.
+- These stop short of the id itself, the socket and how long the store takes. Tests cover those on a
+  simulated clock, and nothing checks processor time. A caller who knows how a ranker would rank a
+  search can still recognize its results.
+
+**Clicks**
+- A click gets `OK` only once the store has saved it, and repeating it changes nothing.
+- No change to the saved data loses an open search's clicks, alters its list, its rivals or its
+  window, adds a click after the window, or closes the search before then.
+- The ranker with more of its picks clicked wins. Equal numbers tie, unless nothing was clicked.
+  Nobody wins without a click on a result that they returned and picked.
 - A search counts exactly when it has both rankers' answers, and no click changes that. Deciding
   that an answer is late is only tested.
-- Adding a search to a tally counts it once, and gives a win only to its winner.
+
+**Tallies**
+- Every change to the saved data adds to the tallies just the searches that it closes and that
+  count, each once, for its own pair and with its own verdict. One ranker's wins are always its
+  rival's losses. That the referee gets round to closing each search is only tested.
 - Of two contests with as many decided searches, the closer never weighs less, and none weighs under
-  a tenth of a level one. Drawing pairs by those weights is only tested.
+  a tenth of a level one. A draw gives two different contenders. That it follows the weights is only
+  tested.
+
+**Retirement**
 - A ranker isn't judged to be clearly losing until it's at least 40 wins and 3.8 standard deviations
-  behind. It always is if it has lost two to one over 1,000 or more decided searches.
+  behind. It always is if it has lost two to one over 1,000 or more decided searches. Ties and
+  unclicked searches make no difference.
+- No change retires a ranker unless it's clearly losing to an active rival, and none brings one back
+  or moves a name to another team.
+- The referee retires a ranker only for a winner that's in its latest list of connected rankers, and
+  its search for such a loser misses none. Keeping that list right is only tested.
 
-**Checked on every change,** which isn't saved if the check fails: the tallies grow by just the
-number of searches that closed and count, one ranker's wins are its rival's losses, a name stays
-with its team, and only a clear loss to an active rival retires a ranker, for good.
+**Also checked on every change,** which isn't saved if the check fails: the rules above that say "no
+change" or "every change", and that wins and losses agree. Some of their proofs start from an empty
+relay, so these checks also guard data that was saved earlier.
 
-**Only tested:** everything else. That includes the protocol and sign-in, that no reply tells a front
-end who picked what, that the coins are fair, that more clicks win, the odds of a wrong retirement
-(over the first 5,000 decided searches), that the winner is connected, and that confirmed clicks
-survive crashes and races.
+**Only tested:** everything else. That includes the protocol and sign-in, that valid searches are
+answered, the odds of a wrong retirement (over the first 5,000 decided searches), and that confirmed
+clicks survive crashes and races. Generated experiments with three rankers, late answers and power
+failures are compared with a plain model.
