@@ -2,7 +2,7 @@
 import net
 import server/listener
 import server/scenarios { wait }
-import ./clients { front_token, id_in, red_token, results_in, with_relay }
+import ./clients { front_token, id_in, red_token, report, results_in, with_relay }
 
 with scenarios
 
@@ -38,5 +38,73 @@ test "a prompt answer counts, even if the worker has more jobs than its socket h
 
     worker.send("RANKED {job} a b")
     expect results_in(sites[0].receive()) == "a b"
+  })
+}
+
+// ## Any pace of reading and answering
+
+// No number of pauses ends near the relay's timeout of 2s.
+const pause = 700ms
+const pauses_in_time = 2
+
+type Burst = Int where 1 <= it <= 40
+type Step = searches(Burst, is_long: Bool) | read_job | answer(u8) | pause
+type Steps = List<Step> where it.size <= 10
+
+// A search's text begins with its position in the list of these, which is also its one result.
+type Pending { site: Client, pauses: Size = 0, job: Text? = none, is_answered: Bool = false }
+
+fn Pending.is_waiting(self) -> Bool { not @is_answered and @pauses <= pauses_in_time }
+
+test "just the answers that are sent in time count, however far behind the worker's reading is" (
+  steps: Steps,
+) {
+  with_relay(() => {
+    var worker = Client("RANKER {red_token} old"), searches = List<Pending>()
+    var spare_sites =
+      front_ends(steps.sum(step => if step is :searches(count, _) { count } else { 0 }))
+    for step in steps {
+      match step {
+        :searches(count, is_long) => {
+          for _ in 0..count {
+            var site = spare_sites.pop() else panic("each search has a front end")
+            site.send("SEARCH 1 {searches.size} {"q".repeat(if is_long { 4_000 } else { 1 })}")
+            searches.push(Pending { site })
+          }
+
+          wait(10ms)
+        }
+        :read_job => if searches.any(search => search.is_waiting() and search.job is none) {
+          line = worker.receive()
+          ["RANK", job, "1", position, _] = line.words().list() else panic("that's not a job")
+          searches[position.to_int() else panic("it has no position")].job = job
+        }
+        :answer(choice) => {
+          held = List.filled_by(searches.size, at => at).filter(at => searches[at].job is not none)
+          if held.is_empty() { continue }
+          position = held[Int(choice) % held.size]
+          edit search = searches[position]
+          worker.send("RANKED {search.job else panic("it's held")} {position}")
+          if search.is_waiting() { search.is_answered = true }
+        }
+        :pause => {
+          wait(pause)
+          for edit search in searches { search.pauses += 1 }
+        }
+      }
+    }
+
+    for position in 0..searches.size {
+      reply = searches[position].site.receive()
+      expect reply
+        == if searches[position].is_answered {
+          "RESULTS {id_in(reply)} {position}"
+        } else {
+          "ERR timed_out"
+        }
+    }
+
+    timeouts = searches.count(search => not search.is_answered)
+    expect report("RANKERS") == "OK 1\nold workers=1 timeouts={timeouts} active"
   })
 }
