@@ -1,4 +1,6 @@
 // Serves one worker of a ranker: sends it jobs, and takes its answers in any order.
+import net
+import tasks
 import server/listener
 import ./pool { Seat }
 import ./protocol
@@ -6,31 +8,43 @@ import ./refusal { Refusal }
 import ./state { database }
 import ./terms { RankerName }
 
-// A worker may be writing answers while the relay is writing it more jobs. Taking in this much
-// meanwhile stops each from waiting for the other.
-const max_read_ahead = 1 << 20
+const write_timeout = 1m  // A worker that reads nothing for this long is disconnected.
 
 pub fn serve(edit connection: listener.Connection, name: RankerName, team: Str) {
   state.save((saved, _) => saved.enroll(name, team))
   seat = pool.join(name)
-  connection.send_while_reading("OK\n", max_read_ahead)
+  connection.send("OK\n")
+  connection.flush()
 
-  while not is_dismissed(seat) {
-    if seat.take_unsent_job() is some((job, query)) {
-      connection.send_while_reading("RANK {Int(job)} {query.limit} {query.text}\n", max_read_ahead)
-    }
-
-    line = read_until_news(edit connection, seat) else continue
-    ranked = protocol.parse_ranked(line) else fail Refusal.bad_line
-    seat.answer(ranked.job, ranked.ranking)
-  }
-
+  // Each has its own task, so that an answer never waits for the worker to read more jobs.
+  socket = connection.socket
+  tasks.all(() => take_answers(edit connection, seat), () => send_jobs(socket, seat))
   fail Refusal.retired
 }
 
 // A retired ranker's workers finish the jobs that they have.
 fn is_dismissed(seat: Seat) -> Bool {
   not seat.owes_answer() and database.state().is_retired(seat.ranker)
+}
+
+fn send_jobs(socket: net.Conn, seat: Seat) {
+  while seat.news().wait_until(forever, () => seat.has_unsent_job() or is_dismissed(seat)) {
+    (job, query) = seat.take_unsent_job() else return
+    line = "RANK {Int(job)} {query.limit} {query.text}\n"
+    match tasks.idle_write_timeout(write_timeout, () => Net.write(socket, line)) {
+      :sent => {}
+      :closed | :canceled => return  // Its last answers may still be there to read.
+      :timed_out | :malformed => fail listener.EndReason.aborted
+    }
+  }
+}
+
+fn take_answers(edit connection: listener.Connection, seat: Seat) {
+  while not is_dismissed(seat) {
+    line = read_until_news(edit connection, seat) else continue
+    ranked = protocol.parse_ranked(line) else fail Refusal.bad_line
+    seat.answer(ranked.job, ranked.ranking)
+  }
 }
 
 // Returns the worker's next line, or none if there's something else to do first.
@@ -42,6 +56,6 @@ fn read_until_news(edit connection: listener.Connection, seat: Seat) -> List<u8>
   connection.read_line_or(
     protocol.max_line_size,
     seat.news(),
-    () => seat.has_unsent_job() or seat.owes_answer() != was_busy or is_dismissed(seat),
+    () => seat.owes_answer() != was_busy or is_dismissed(seat),
   )
 }
