@@ -1,10 +1,11 @@
 // These use plain sockets, since a scene's own connections read whenever they write.
-import net
-import server/listener
+import fake_net
+import system { FakeDisk }
+import server/saved_state
 import server/scenarios { wait }
 import ./clients { front_token, id_in, red_token, report, results_in, with_relay }
-
-with scenarios
+import ./pool { Workers }
+import ./terms { Query }
 
 type Client { socket: net.Conn, connection: listener.Connection }
 
@@ -28,7 +29,8 @@ fn front_ends(count: Size) -> List<Client> {
   List.filled_by(count, _ => Client("FRONTEND {front_token}"))
 }
 
-test "a prompt answer counts, even if the worker has more jobs than its socket holds" {
+test "a prompt answer counts, even if the worker has more jobs than its socket holds"
+    with scenarios {
   with_relay(() => {
     var worker = Client("RANKER {red_token} old"), sites = front_ends(20)
     sites[0].send("SEARCH 4 shoes")
@@ -58,7 +60,7 @@ fn Pending.is_waiting(self) -> Bool { not @is_answered and @pauses <= pauses_in_
 
 test "just the answers that are sent in time count, however far behind the worker's reading is" (
   steps: Steps,
-) {
+) with scenarios {
   with_relay(() => {
     var worker = Client("RANKER {red_token} old"), searches = List<Pending>()
     var spare_sites =
@@ -107,4 +109,33 @@ test "just the answers that are sent in time count, however far behind the worke
     timeouts = searches.count(search => not search.is_answered)
     expect report("RANKERS") == "OK 1\nold workers=1 timeouts={timeouts} active"
   })
+}
+
+// ## Under load
+
+// Work takes no time in a test, so this looks at its order. If each search's work came before the
+// next answer, then on a busy relay the last answers would sit unread until they had timed out.
+test "answers that arrive together are all taken before their searches go on"
+    with fake_net, Fs, Disk, FileInfo, FileControl = FakeDisk.new() {
+  with saved_state.Store = database.open_in("data"), Workers = pool.new() {
+    relay = net.listen("127.0.0.1", 8090)
+    worker = net.connect("127.0.0.1", 8090)
+    :ok(socket) = relay.next_client() else panic("the worker didn't connect")
+    var connection = listener.wrap_outgoing(socket.id(), 1s)
+    seat = pool.join("old")
+
+    tasks.all(
+      () => take_answers(edit connection, seat) catch :idle {},
+      () => {
+        _ = tasks.map_index(100, _ => {
+          expect pool.ask("old", Query { limit: 1, text: "shoes" }, 1s) is not none
+          expect not seat.owes_answer()
+        })
+      },
+      () => {
+        _ = tasks.sleep(10ms)
+        worker.add(List.filled_by(100, at => "RANKED {at + 1} a\n").join(""))
+      },
+    )
+  }
 }
