@@ -134,6 +134,15 @@ test "a search doesn't wait for a worker that has left, or has sent a malformed 
   })
 }
 
+test "a worker's lines may end in CR LF, even when several arrive together" {
+  with_relay(() => {
+    connect(["old"])
+    expect post("site", "SEARCH 4 shoes\n") == ""
+    expect post("old", "RANKED 99 x\r\nRANKED {id_in(receive("old"))} a b\r\n") == ""
+    expect results_in(receive("site")) == "a b"
+  })
+}
+
 test "a worker that stops reading costs a search no more than the timeout" {
   with_relay(() => {
     connect(["old", "stuck"])

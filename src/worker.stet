@@ -41,10 +41,20 @@ fn send_jobs(socket: net.Conn, seat: Seat) {
 
 fn take_answers(edit connection: listener.Connection, seat: Seat) {
   while not is_dismissed(seat) {
-    line = read_until_news(edit connection, seat) else continue
+    line =
+      take_buffered_line(edit connection) else read_until_news(edit connection, seat) else continue
     ranked = protocol.parse_ranked(line) else fail Refusal.bad_line
     seat.answer(ranked.job, ranked.ranking)
   }
+}
+
+// A read may let every other task run first. If that happened for each answer, then under load the
+// later ones would time out after they had arrived.
+fn take_buffered_line(edit connection: listener.Connection) -> List<u8>? {
+  end = try connection.buffered().first_items(protocol.max_line_size).find('\n')
+  line = copy connection.buffered()[..end]
+  connection.skip(end + 1)
+  line
 }
 
 // Returns the worker's next line, or none if there's something else to do first.
