@@ -2,7 +2,7 @@
 import fake_net
 import system { FakeDisk }
 import server/saved_state
-import server/scenarios { wait }
+import server/scenarios { send_sigterm, start, wait }
 import ./clients { front_token, id_in, red_token, report, results_in, with_relay }
 import ./pool { Workers }
 import ./terms { Query }
@@ -109,6 +109,40 @@ test "just the answers that are sent in time count, however far behind the worke
     timeouts = searches.count(search => not search.is_answered)
     expect report("RANKERS") == "OK 1\nold workers=1 timeouts={timeouts} active"
   })
+}
+
+// ## Shutting down
+
+fn Client.answer_until_closed(edit self) {
+  {
+    loop { @send("RANKED {id_in(@receive())} a") }
+  } catch _ {}
+}
+
+// Stops the relay `delay` after some front ends have each sent five searches to two rankers that
+// always answer at once. Returns what an engineer is told after a restart.
+fn rankers_after_shutdown(site_count: Size, delay: Duration) -> Text {
+  var workers = ["old", "new"].map(name => Client("RANKER {red_token} {name}"))
+  var sites = front_ends(site_count)
+  for edit site in sites { site.send(List.filled(5, "SEARCH 1 shoes").join("\n")) }
+
+  tasks.all(
+    () => tasks.each(edit workers, (_, worker) => worker.answer_until_closed()),
+    () => {
+      _ = tasks.sleep(delay)
+      send_sigterm()
+    },
+  )
+
+  start([])
+  report("RANKERS")
+}
+
+const nobody_timed_out = "OK 2\nnew workers=0 timeouts=0 active\nold workers=0 timeouts=0 active"
+
+test "a ranker isn't blamed for a search that the relay's own shutdown kept from it"
+    with scenarios {
+  with_relay(() => { expect rankers_after_shutdown(8, 3ms) == nobody_timed_out })
 }
 
 // ## Under load
