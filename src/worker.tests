@@ -145,6 +145,18 @@ test "a ranker isn't blamed for a search that the relay's own shutdown kept from
   with_relay(() => { expect rankers_after_shutdown(8, 3ms) == nobody_timed_out })
 }
 
+type SiteCount = Int where 1 <= it <= 8
+type DelayMs = Int where 0 <= it <= 30
+
+test "whenever the relay is stopped, a ranker that answers all its jobs has no timeouts" (
+  site_count: SiteCount,
+  delay: DelayMs,
+) with scenarios {
+  with_relay(() => {
+    expect rankers_after_shutdown(site_count, Duration.from_ms(delay)) == nobody_timed_out
+  })
+}
+
 // ## Under load
 
 // Work takes no time in a test, so this looks at its order. If each search's work came before the
