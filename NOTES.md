@@ -18,6 +18,8 @@
 ## Other rules
 - If one ranker times out, the caller gets the other's list. If both do, it gets `ERR timed_out`.
 - A worker that disconnects or sends a malformed line has timed out on the jobs that it held.
+- While the relay shuts down, no timeouts are added to a ranker's count. Idle workers are
+  disconnected first, so a search that arrives then may get `ERR no_rankers` or `ERR timed_out`.
 - An empty ranking is an answer. A late or repeated one is ignored, with no reply.
 - With only one active ranker connected, it answers alone, and the search counts for nobody.
 - Equal numbers of clicks make a tie. Ties and unclicked searches don't affect traffic or retirement.

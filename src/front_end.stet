@@ -32,6 +32,7 @@ fn respond(request: FrontEndRequest, timing: Timing) -> Text {
     pool.Workers,
     state.save,
     config.has_memory_for_growth,
+    listener.is_draining,  // It doesn't wait.
   ]
   claim never uses Timer except [
     ask_rankers,
@@ -87,7 +88,8 @@ fn run_search(query: Query, timing: Timing) -> Text {
 }
 
 fn record_timeouts(rankers: [RankerName]) {
-  if rankers.is_empty() { return }
+  // A shutdown disconnects workers itself, so a missing answer then may not be their doing.
+  if rankers.is_empty() or listener.is_draining() { return }
 
   // `save` logs a failure, which is no reason to hold back the other ranker's results.
   state.save((saved, _) => saved.record_timeouts(rankers)) catch _ {}
