@@ -1,0 +1,32 @@
+import system { FakeDisk }
+import server/saved_state
+import ./pool { Workers }
+import ./samples { answer }
+import ./search { Search }
+
+// Opens a search in which "new" beats "old".
+fn open_win() {
+  var search = Search.draw(:rivals(answer("old", "a"), answer("new", "x")), 2)
+  search.click("x")
+  state.save((saved, tx) => saved.open_search(tx.new_id(), search, tx.now + 1m))
+}
+
+// A scene's full disk refuses every write. This one is like a real one, where the store can still
+// use the room that it has set aside.
+test "a loser is retired even while the disk is full"
+    with Fs, Disk, FileInfo, FileControl = FakeDisk.new() {
+  with saved_state.Store = database.open_in("data"), Workers = pool.new() {
+    database.upkeep().run(() => {
+      for name in ["old", "new"] { state.save((saved, _) => saved.enroll(name, "red")) }
+      _seat = pool.join("new")
+      for _ in 0..49 { open_win() }
+
+      Disk.free_bytes = 0
+      expect open_win() fails :try_later
+
+      _ = tasks.within(2m, run)
+      expect database.state().tally("old", "new").losses == 49
+      expect database.state().is_retired("old")
+    })
+  }
+}
