@@ -53,5 +53,8 @@ fn retire_losers() {
 fn retire_one(connected: [RankerName]) -> Defeat? {
   claim before State.retire_next(_, present) { present == connected }
 
-  state.save((saved, _) => saved.retire_next(connected))
+  state.save((saved, tx) => {
+    tx.allow_when_full()  // Searches go on without room, so the loser would too.
+    saved.retire_next(connected)
+  })
 }
