@@ -226,6 +226,18 @@ test "searches go on without an id while the disk is full" {
   })
 }
 
+test "a ranker can reconnect and answer while the disk is failing" {
+  with_relay(() => {
+    connect(["old"])
+    set_disk_fault(:error)
+    expect search([("old", "a b")]) == "RESULTS - a b"
+
+    close("old")
+    expect send("old", "RANKER {red_token} old") == "OK"
+    expect search([("old", "a b")]) == "RESULTS - a b"
+  })
+}
+
 test "a search waits for a slow disk, so that its id survives a power failure" {
   with_relay(() => {
     connect(["old"])
