@@ -1,7 +1,7 @@
 // These tests run the real main on a simulated network, disk and clock.
 import tasks
 import server/scenarios {
-  checkpoint, close, move_clock, power_loss, send_sigterm, set_disk_fault, start, wait,
+  checkpoint, close, DiskFault, move_clock, power_loss, send_sigterm, set_disk_fault, start, wait,
 }
 import ./clients {
   answer_next_job, blue_token, click_window, connect, engineer_token, front_token, id_in, post,
@@ -464,6 +464,22 @@ fn whitewash_old() {
 }
 
 const old_is_beaten = "OK 1\nnew wins=0 losses=49 ties=0 unclicked=0"
+
+test "whatever is wrong with the disk, a name that's saved signs in or is refused as usual" {
+  with_relay(() => {
+    whitewash_old()
+    wait_for_tallies()
+    set_disk_fault(each(DiskFault.full, DiskFault.error, DiskFault.slow(1m)))
+    _ = send("unsaved", "RANKER {red_token} third")
+
+    expect send("a", "RANKER {red_token} new") == "OK"
+    expect send_last("b", "RANKER {blue_token} new") == "ERR taken"
+    expect send_last("c", "RANKER {red_token} old") == "ERR retired"
+
+    // No name is confirmed before it's saved.
+    expect send("d", "RANKER {red_token} third") is "" | "ERR try_later"
+  })
+}
 
 test "a loser keeps answering while the ranker that beat it is away, and retires when it's back" {
   with_relay(() => {
