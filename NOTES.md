@@ -27,6 +27,9 @@
 - A winner has to be connected when a retirement is decided. If it leaves while that's being saved,
   the retirement stands.
 - A search's reply waits for the disk, so that its id survives a crash.
+- While nothing can be saved, a ranker whose name is known can still sign in, but a new one can't,
+  and timeouts go uncounted. A full disk doesn't stop tallies or retirements while the store's own
+  reserve lasts.
 - A name belongs to the team that first used it, and each team may use 10,000.
 - Retirement is final, and tallies are never reset, so a changed ranker needs a new name.
 - A retired ranker isn't asked even if every active one has since disconnected.

@@ -185,14 +185,17 @@ pub fn save<T: Copy + Owned>(apply: saved_state.Edit<State, T, Refusal>) -> T {
 
 // ## Rankers
 
+// Returns false if the name is new, and fails if this team may not use it.
+pub fn State.is_enrolled(self, name: RankerName, team: Str) -> Bool {
+  ranker = @rankers.get(name) else return false
+  if ranker.team != team { fail Refusal.taken }
+  if ranker.retired_by is not none { fail Refusal.retired }
+  true
+}
+
 // Lets a team run workers under this name, which becomes the team's own if it's new.
 pub fn State.enroll(edit self, name: RankerName, team: Str) {
-  if @rankers.get(name) is some(ranker) {
-    if ranker.team != team { fail Refusal.taken }
-    if ranker.retired_by is not none { fail Refusal.retired }
-    return
-  }
-
+  if @is_enrolled(name, team) { return }
   if @rankers.count_by(it => it.team, team) >= max_rankers_per_team { fail Refusal.too_many }
   @rankers.insert(name, Ranker { team })
 }

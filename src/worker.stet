@@ -11,7 +11,11 @@ import ./terms { RankerName }
 const write_timeout = 1m  // A worker that reads nothing for this long is disconnected.
 
 pub fn serve(edit connection: listener.Connection, name: RankerName, team: Str) {
-  state.save((saved, _) => saved.enroll(name, team))
+  // Only a new name needs the disk, so searches can go on while that's failing.
+  if not database.state().is_enrolled(name, team) {
+    state.save((saved, _) => saved.enroll(name, team))
+  }
+
   seat = pool.join(name)
   connection.send("OK\n")
   connection.flush()
