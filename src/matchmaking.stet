@@ -18,6 +18,12 @@ fn weight(tally: Tally) -> Int {
   claim 100 <= result <= 1_000
   claim if tally.wins == tally.losses { result == 1_000 }
 
+  // A lopsided contest does get less: at two to one over 100 searches or more, at most half.
+  claim if tally.wins + tally.losses >= 100
+      and (tally.wins >= 2 * tally.losses or tally.losses >= 2 * tally.wins) {
+    result <= 500
+  }
+
   gap = i128((tally.wins - tally.losses).abs())
   penalty = 3 * max_weight * gap / (tally.decided() + imagined_searches)
   Int(max(max_weight - penalty, min_weight))
