@@ -81,6 +81,11 @@ fn run_search(query: Query, timing: Timing) -> Text {
     limit == query.limit and last ask_rankers returned given and drafted == given
   }
 
+  // The search that takes the clicks is the one that was drawn.
+  claim before open_for_clicks(opened, window) {
+    window == timing.click_window and last Search.draw returned drawn and identical(opened, drawn)
+  }
+
   answers = ask_rankers(query, timing.ranker_timeout)
   record_timeouts(answers.timed_out())
   search = Search.draw(answers, query.limit)
@@ -98,6 +103,11 @@ fn record_timeouts(rankers: [RankerName]) {
 // Returns the search's id, or none if it couldn't be saved. People still get their results then,
 // since those matter more than the experiment.
 fn open_for_clicks(search: Search, window: Duration) -> Text? {
+  // An id is given out only once the store has saved this search under it.
+  claim if result is some(search_id) {
+    state.save returned _ and State.open_search(_, search_id, search, _) returned _
+  }
+
   // By the time that the store itself refused, there'd be no memory left for the rankers' jobs.
   if not config.has_memory_for_growth() { return none }
 

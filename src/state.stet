@@ -221,6 +221,8 @@ pub fn State.all_rankers(self) -> List<(RankerName, Ranker)> { @rankers.all().to
 // ## Searches
 
 pub fn State.open_search(edit self, search_id: Str, search: Search, closes_at: Moment) {
+  claim @searches.row(search_id) == OpenSearch { search, closes_at }
+
   @searches.insert(search_id, OpenSearch { search, closes_at })
 }
 
