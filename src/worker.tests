@@ -43,6 +43,19 @@ test "a prompt answer counts, even if the worker has more jobs than its socket h
   })
 }
 
+test "a worker that reads nothing for a minute is disconnected" with scenarios {
+  with_relay(() => {
+    _worker = Client("RANKER {red_token} old")
+    var sites = front_ends(20)
+    for edit site in sites { site.send("SEARCH 4 {"q".repeat(4_096)}") }
+
+    wait(55s)
+    expect report("RANKERS") == "OK 1\nold workers=1 timeouts=20 active"
+    wait(10s)
+    expect report("RANKERS") == "OK 1\nold workers=0 timeouts=20 active"
+  })
+}
+
 // ## Any pace of reading and answering
 
 // No number of pauses ends near the relay's timeout of 2s.
