@@ -1,10 +1,18 @@
 # Notes
 
 ## Open questions
+- **Should a winner have to be answering, and not just connected, to retire its rival?** Here being
+  connected is enough for rule 7. So a winner that has hung, or that times out on the searches it
+  would lose, can retire the only ranker that works, and searches then fail until a new name signs
+  in. The alternatives are to ask for recent answers, or to fall back on retired rankers.
+- **Should a ranker that keeps timing out be retired, or get less traffic?** Here it gets neither,
+  since those searches count for neither side, and its contests keep the highest weight. With one
+  hung ranker among three, two searches in three wait for the whole timeout. With two among four,
+  one in six fails. A hung worker likewise keeps its turn among its ranker's workers.
 - **Do a ranker's picks count once its rival has run out?** Here they do, so a ranker that finds
-  what people click beats one that finds nothing. The price is that a longer list has more chances.
-- **Should a ranker that keeps timing out be retired?** Here it isn't, since those searches count
-  for neither side. Each of them waits for the whole timeout until the ranker's team stops it.
+  what people click beats one that finds nothing. The price is that padding pays: if people click by
+  position alone, a ranker with three results is retired by one with the same three and seven of
+  junk. The alternative is to credit only the picks that were made while both had results left.
 
 ## Rules that must always hold
 1. No result appears twice in a list.
@@ -18,6 +26,9 @@
 ## Other rules
 - If one ranker times out, the caller gets the other's list. If both do, it gets `ERR timed_out`.
 - A worker that disconnects or sends a malformed line has timed out on the jobs that it held.
+- A worker that has jobs waiting to be written, and reads nothing for a minute, is disconnected.
+- The timeout includes the relay's own delays, so an overloaded relay can add to a prompt ranker's
+  timeouts.
 - While the relay shuts down, no timeouts are added to a ranker's count. Idle workers are
   disconnected first, so a search that arrives then may get `ERR no_rankers` or `ERR timed_out`.
 - An empty ranking is an answer. A late or repeated one is ignored, with no reply.

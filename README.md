@@ -67,8 +67,9 @@ Once the click window has closed:
   ranker's row ends with `retired_by=name` in place of `active`.
 
 A limit is from 1 to 100, and a ranking has up to 100 results. A result is up to 256 bytes of
-printable ASCII with no spaces. A search's text is up to 4,096 bytes with no control characters or
-line breaks. A name is up to 64 of `a-z`, `0-9`, `.`, `_` and `-`.
+printable ASCII with no spaces. A search's text is up to 4,096 bytes, isn't blank, and has no
+control characters, such as tabs, or line breaks. A name is up to 64 of `a-z`, `0-9`, `.`, `_` and
+`-`.
 
 A refusal is `ERR word`, and src/refusal.stet explains each word. The relay closes the connection
 after a refused sign-in, `ERR bad_line` or `ERR retired`. A click is always safe to send again.
@@ -76,7 +77,7 @@ after a refused sign-in, `ERR bad_line` or `ERR retired`. A click is always safe
 ## How it decides
 
 **Traffic.** A pair of connected rankers meets in proportion to its weight. That's highest for a new
-or level contest, and falls to a tenth of that once the wins have settled at 65 to 35.
+or level contest, and falls toward a tenth of that as the wins settle at 65 to 35 or wider.
 
 **Retirement.** A ranker is retired when it's so far behind a connected, active rival that two equal
 rankers would get there less than once in 1,000 contests, however long they ran. That takes 0 to 49,
@@ -102,21 +103,23 @@ A proof covers the calls that return, and takes the store and the random numbers
   search can still recognize its results.
 
 **Clicks**
+- A reply has an id only once the store has saved that list under it, with who picked what.
 - A click gets `OK` only once the store has saved it, and repeating it changes nothing.
 - No change to the saved data loses an open search's clicks, alters its list, its rivals or its
   window, adds a click after the window, or closes the search before then.
 - The ranker with more of its picks clicked wins. Equal numbers tie, unless nothing was clicked.
   Nobody wins without a click on a result that they returned and picked.
-- A search counts exactly when it has both rankers' answers, and no click changes that. Deciding
-  that an answer is late is only tested.
+- A saved search counts exactly when it has both rankers' answers, and no click changes that.
+  Collecting the answers, and deciding that one is late, are only tested.
 
 **Tallies**
 - Every change to the saved data adds to the tallies just the searches that it closes and that
   count, each once, for its own pair and with its own verdict. One ranker's wins are always its
   rival's losses. That the referee gets round to closing each search is only tested.
 - Of two contests with as many decided searches, the closer never weighs less, and none weighs under
-  a tenth of a level one. A draw gives two different contenders. That it follows the weights is only
-  tested.
+  a tenth of a level one. One that stands at two to one or wider, over 100 or more decided searches,
+  weighs at most half. A draw gives two different contenders. That it follows the weights, and
+  leaves out retired rankers, is only tested.
 
 **Retirement**
 - A ranker isn't judged to be clearly losing until it's at least 40 wins and 3.8 standard deviations
