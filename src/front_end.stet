@@ -2,8 +2,7 @@
 import tasks
 import server/config
 import server/listener
-import ./matchmaking
-import ./pool
+import ./pool { Assignment, Ticket }
 import ./protocol { FrontEndRequest }
 import ./refusal { Refusal }
 import ./search { Answer, Answers, Search }
@@ -121,23 +120,27 @@ fn open_for_clicks(search: Search, window: Duration) -> Text? {
 }
 
 fn ask_rankers(query: Query, timeout: Duration) -> Answers {
-  match database.state().contenders(pool.connected_rankers())[..] {
+  ticket = assign(query)
+  match ticket.assignments {
     [] => fail Refusal.no_rankers
-    [only] => :alone(ask(only, query, timeout))
-    contenders => {
-      rivals =
-        matchmaking.choose_rivals(contenders, (name, rival) => database.state().tally(name, rival))
-      (left, right) =
-        tasks.all(() => ask(rivals.left, query, timeout), () => ask(rivals.right, query, timeout))
+    [only] => :alone(collect(only, timeout))
+    both => {
+      (left, right) = tasks.all(() => collect(both[0], timeout), () => collect(both[1], timeout))
       :rivals(left, right)
     }
   }
 }
 
-fn ask(ranker: RankerName, query: Query, timeout: Duration) -> Answer {
-  // A ranking, or a timeout, is put down to the ranker that was asked.
-  claim result.ranker == ranker
-  claim last pool.ask(ranker, query, timeout) returned ranking and result.ranking == ranking
+fn assign(query: Query) -> Ticket {
+  saved = database.state()
+  active = saved.contenders(pool.connected_rankers())
+  pool.assign(active, query, (name, rival) => saved.tally(name, rival))
+}
 
-  Answer { ranker, ranking: pool.ask(ranker, query, timeout) }
+fn collect(asked: Assignment, timeout: Duration) -> Answer {
+  // A ranking, or a timeout, is put down to the ranker that was asked.
+  claim result.ranker == asked.ranker
+  claim last pool.wait_for(asked.job, timeout) returned ranking and result.ranking == ranking
+
+  Answer { ranker: asked.ranker, ranking: pool.wait_for(asked.job, timeout) }
 }

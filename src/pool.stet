@@ -2,6 +2,8 @@
 // of a ranker, which may have several. None of this is saved.
 import shared_state { KeyQueue, SharedState, Table, Tx, Visitor }
 import tasks
+import ./matchmaking
+import ./tally { Tally }
 import ./terms { Query, RankerName, Ranking }
 
 const worker_changed = tasks.Notify.new()
@@ -58,51 +60,88 @@ fn workers_of(ranker: RankerName) -> List<WorkerId> {
   shared_state.read(Workers, pool => copy pool.rankers.get(ranker) else [])
 }
 
-// ## Asking a ranker
+// ## Choosing a search's workers
 
-// However a search ends, its job is removed, and an answer that comes later finds nothing to fill.
-unique type Ticket { job: JobId } cleanup withdraw(job)
+data Choice { ranker: RankerName, worker: WorkerId }
 
-// Returns none if the ranker didn't answer in time, or its worker left without answering.
-pub fn ask(ranker: RankerName, query: Query, timeout: Duration) -> Ranking? {
-  job = try shared_state.change(Workers, (pool, tx) => pool.assign(edit tx, ranker, query))
-  ticket = Ticket { job }
-  if not end_of(job).wait_until(timeout, () => ticket.progress() is not :waiting) { return none }
-  if ticket.progress() is :answered(ranking) { ranking } else { none }
+// Returns a worker for each of two rankers, or fewer if there aren't two to ask.
+fn Pool.choose(
+  self,
+  active: [RankerName],
+  tally_of: pure fn(RankerName, RankerName) -> Tally,
+) -> List<Choice> {
+  match active {
+    [] => []
+    [only] => [@next_worker(only)]
+    else => {
+      rivals = matchmaking.choose_rivals(active, tally_of)
+      [@next_worker(rivals.left), @next_worker(rivals.right)]
+    }
+  }
 }
 
-fn Ticket.progress(self) -> Progress {
-  shared_state.read(Workers, pool => pool.jobs.at(@job).progress)
+// Returns the ranker's least busy worker, and of equals the first in its line.
+fn Pool.next_worker(self, ranker: RankerName) -> Choice {
+  worker = @rankers.at(ranker).min_by(id => @workers.at(id).owed.size())
+  Choice { ranker, worker: worker else panic("a ranker is drawn only if it has a worker") }
 }
 
-// Returns the ranker's least busy worker. Equals take turns, so that a stuck one can't get every
-// job.
-fn Pool.next_worker(edit self, ranker: RankerName) -> WorkerId? {
-  edit line = @rankers.get_to_edit(ranker) else return none
-  worker = line.remove(try line.find_min_by(id => @workers.at(id).owed.size()))
+// ## Asking rankers
+
+pub data Assignment { ranker: RankerName, job: JobId }
+
+// However a search ends, its jobs are removed, and an answer that comes later finds nothing to
+// fill.
+pub unique type Ticket { pub readonly assignments: List<Assignment> } cleanup withdraw(assignments)
+
+// Gives a search to up to two of these connected rankers. Choosing the workers and giving them
+// their jobs are one change, so the next search's choice sees these jobs.
+pub fn assign(
+  active: [RankerName],
+  query: Query,
+  tally_of: pure fn(RankerName, RankerName) -> Tally,
+) -> Ticket {
+  assignments = shared_state.change(Workers, (pool, tx) => {
+    choices = pool.choose(active, tally_of)
+    choices.map(choice => pool.give_job(edit tx, choice, query))
+  })
+
+  Ticket { assignments }
+}
+
+fn Pool.give_job(edit self, edit tx: Tx, choice: Choice, query: Query) -> Assignment {
+  Choice { ranker, worker } = choice
+
+  // It goes to the back of the line, so that equals take turns.
+  edit line = @rankers.at_to_edit(ranker)
+  line.retain(id => id != worker)
   line.push(worker)
-  worker
-}
 
-fn Pool.assign(edit self, edit tx: Tx, ranker: RankerName, query: Query) -> JobId? {
-  worker = try @next_worker(ranker)
   @jobs_given += 1
   job = JobId(@jobs_given)
   @jobs.put(job, Job { worker, query })
   @workers.at_to_edit(worker).owed.push_back(job)
   @workers.at_to_edit(worker).unsent.push_back(job)
   tx.wake_all(news_of(worker))
-  job
+  Assignment { ranker, job }
 }
 
-fn withdraw(job: JobId) {
+// Returns none if the worker didn't answer in time, or left without answering.
+pub fn wait_for(job: JobId, timeout: Duration) -> Ranking? {
+  if not end_of(job).wait_until(timeout, () => progress_of(job) is not :waiting) { return none }
+  if progress_of(job) is :answered(ranking) { ranking } else { none }
+}
+
+fn progress_of(job: JobId) -> Progress {
+  shared_state.read(Workers, pool => pool.jobs.at(job).progress)
+}
+
+fn withdraw(assignments: [Assignment]) {
   shared_state.change(Workers, (pool, tx) => {
-    id = pool.jobs.get(job)?.worker else return
-    pool.jobs.remove(job)
-    edit worker = pool.workers.get_to_edit(id) else return
-    worker.owed.remove(job)
-    worker.unsent.remove(job)
-    tx.wake_all(news_of(id))
+    for Assignment { job, .. } in assignments {
+      if pool.jobs.get(job)?.progress is some(:waiting) { pool.end_job(edit tx, job, :abandoned) }
+      pool.jobs.remove(job)
+    }
   })
 }
 
@@ -165,8 +204,10 @@ pub fn Seat.answer(self, job: JobId, ranking: Ranking) {
 
 fn Pool.end_job(edit self, edit tx: Tx, job: JobId, progress: Progress) {
   @jobs.at_to_edit(job).progress = progress
-  edit worker = @workers.at_to_edit(@jobs.at(job).worker)
+  id = @jobs.at(job).worker
+  edit worker = @workers.at_to_edit(id)
   worker.owed.remove(job)
   worker.unsent.remove(job)
   tx.wake_all(end_of(job))
+  tx.wake_all(news_of(id))
 }

@@ -1,4 +1,4 @@
-import ./samples { ranking }
+import ./samples { ask, ranking }
 
 with Workers = new()
 

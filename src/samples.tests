@@ -1,6 +1,8 @@
-// Values for the tests that need no server.
+// Values and helpers for the tests that need no server.
+import ./pool
 import ./search { Answer }
-import ./terms { RankerName, ResultId }
+import ./tally { Tally }
+import ./terms { Query, RankerName, Ranking, ResultId }
 
 pub fn ranking(words: Str) -> List<ResultId> { words.words().map(word => ResultId(word)) }
 
@@ -9,3 +11,10 @@ pub fn answer(ranker: RankerName, words: Str) -> Answer {
 }
 
 pub fn silence(ranker: RankerName) -> Answer { Answer { ranker, ranking: none } }
+
+// Has the pool ask this ranker alone, if it's connected.
+pub fn ask(ranker: RankerName, query: Query, timeout: Duration) -> Ranking? {
+  active = pool.connected_rankers().filter(name => name == ranker)
+  ticket = pool.assign(active, query, (_, _) => Tally {})
+  pool.wait_for(try ticket.assignments.first()?.job, timeout)
+}

@@ -5,6 +5,7 @@ import server/saved_state
 import server/scenarios { send_sigterm, start, wait }
 import ./clients { front_token, id_in, red_token, report, results_in, with_relay }
 import ./pool { Workers }
+import ./samples { ask }
 import ./terms { Query }
 
 type Client { socket: net.Conn, connection: listener.Connection }
@@ -187,7 +188,7 @@ test "answers that arrive together are all taken before their searches go on"
       () => take_answers(edit connection, seat) catch :idle {},
       () => {
         _ = tasks.map_index(100, _ => {
-          expect pool.ask("old", Query { limit: 1, text: "shoes" }, 1s) is not none
+          expect ask("old", Query { limit: 1, text: "shoes" }, 1s) is not none
           expect not seat.owes_answer()
         })
       },
