@@ -9,16 +9,16 @@ pub const engineer_token = "engineer-0123456789"
 
 pub const click_window = 2m
 
-pub fn with_relay(scene: fn()) {
+pub fn with_relay(timeout: Duration = 2s, window: Duration = click_window, scene: fn()) {
   scenarios.run(
     main.main,
     settings: [
       "--listen",
       "127.0.0.1:8090",
       "--timeout",
-      "2s",
+      "{timeout}",
       "--click-window",
-      "{click_window}",
+      "{window}",
       "RANKER_TOKENS=red:{red_token},blue:{blue_token}",
       "FRONTEND_TOKENS=site:{front_token}",
       "ENGINEER_TOKENS=ann:{engineer_token}",
@@ -26,6 +26,11 @@ pub fn with_relay(scene: fn()) {
     scene,
   )
 }
+
+pub const quick_timeout = 200ms
+pub const quick_window = 3s
+
+pub fn with_quick_relay(scene: fn()) { with_relay(quick_timeout, quick_window, scene) }
 
 // Sends a line on the named connection, which stays open. Returns the reply, which is empty if
 // there wasn't one.

@@ -3,32 +3,11 @@ import fake_net
 import system { FakeDisk }
 import server/saved_state
 import server/scenarios { send_sigterm, start, wait }
-import ./clients { front_token, id_in, red_token, report, results_in, with_relay }
+import ./clients { id_in, red_token, report, results_in, with_relay }
 import ./pool { Workers }
 import ./samples { ask }
+import ./sockets { Client, front_ends }
 import ./terms { Query }
-
-type Client { socket: net.Conn, connection: listener.Connection }
-
-fn Client.new(greeting: Str) -> Client {
-  socket = net.connect("127.0.0.1", 8090)
-  connection = listener.wrap_outgoing(socket.id(), 10s)
-  var client = Client { socket, connection }
-  client.send(greeting)
-  expect client.receive() == "OK"
-  client
-}
-
-fn Client.send(edit self, line: Str) {
-  @connection.send("{line}\n")
-  @connection.flush()
-}
-
-fn Client.receive(edit self) -> Text { @connection.read_line(32 << 10).utf8_lossy() }
-
-fn front_ends(count: Size) -> List<Client> {
-  List.filled_by(count, _ => Client("FRONTEND {front_token}"))
-}
 
 test "a prompt answer counts, even if the worker has more jobs than its socket holds"
     with scenarios {
