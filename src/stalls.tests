@@ -1,7 +1,7 @@
 // Runs the real main with workers that hang.
 import server/scenarios { kill, start, wait }
-import ./clients { quick_timeout, report, results_in, with_quick_relay }
-import ./sockets { Fleet, front_ends, settle }
+import ./clients { front_token, quick_timeout, report, results_in, with_quick_relay, with_relay }
+import ./sockets { Client, Fleet, front_ends, settle }
 
 with scenarios
 
@@ -113,4 +113,184 @@ test "a stall ends with its connection, and isn't saved" {
 
     for at in 0..4 { expect fleet.search(one_hangs).jobs.has("hung") == (at < 3) }
   })
+}
+
+// ## Any mix of hanging, recovering and leaving, beside a plain model
+
+table Worker | ranker: Str {
+  ash_1      | "ash"
+  ash_2      | "ash"
+  elm_1      | "elm"
+  elm_2      | "elm"
+  oak_1      | "oak"
+}
+
+// A round begins on a tick, and takes under half a second. So none is near a job's timeout, which
+// comes after 2s here, or near the end of the five seconds after that.
+const tick = 1_500ms
+const ticks_to_timeout = 2
+const ticks_to_trial = 5
+
+type Event = hang(Worker) | recover(Worker) | answer_last(Worker) | leave(Worker) | rejoin(Worker)
+type Burst = Int where 0 <= it <= 10
+type Ticks = Int where 1 <= it <= 5
+data Round { event: Event, searches: Burst, ticks: Ticks }
+type Rounds = List<Round> where it.size <= 12
+
+data HeldJob { id: Text, given_at: Int }
+
+data ModelWorker {
+  worker: Worker,
+  held: List<HeldJob> = [],
+  missed: List<HeldJob> = [],  // The jobs that have timed out since its last answer in time.
+}
+
+fn ModelWorker.is_stalled(self) -> Bool { @missed.size >= 3 }
+
+type Model {
+  fleet: Fleet,
+  sites: List<Client> = [],  // Each search has its own, so that searches overlap.
+  hung: Set<Worker>,
+  connected: List<ModelWorker> = [],  // The one that has waited longest for a job is first.
+  timeouts: List<Worker> = [],
+  now: Int = 0,
+}
+
+fn Model.is_passed_over(self, one: ModelWorker) -> Bool {
+  one.is_stalled()
+    and (not one.held.is_empty() or one.missed.any(job => @now < job.given_at + ticks_to_trial))
+    and not @connected.all(other => other.is_stalled())
+}
+
+fn Model.check_choice(self, asked: [ModelWorker]) {
+  available = @connected.filter(one => not @is_passed_over(one))
+  rankers = Set.of(available.map(one => copy one.worker.ranker))
+  expect asked.size == min(rankers.size, 2)
+  expect Set.of(asked.map(one => copy one.worker.ranker)).size == asked.size
+  expect asked.all(one => one.is_stalled()) == @connected.all(one => one.is_stalled())
+
+  // A stalled worker loses its turn only if the search would otherwise have no unstalled one.
+  for one in asked {
+    line = available.filter(other => other.worker.ranker == one.worker.ranker)
+    if line.min_by(other => other.held.size) == one { continue }
+    expect line.filter(other => not other.is_stalled()).min_by(other => other.held.size) == one
+    expect asked.count(other => not other.is_stalled()) == 1
+  }
+}
+
+fn Model.search(edit self) {
+  var site = Client("FRONTEND {front_token}")
+  site.send("SEARCH 2 shoes")
+  settle()
+  expect site.poll() == if @connected.is_empty() { "ERR no_rankers" } else { none }
+  @sites.push(site)
+
+  var jobs = List<(ModelWorker, Text)>()
+  for one in @connected {
+    if @fleet.poll_job(one.worker.name) is some(id) { jobs.push((one, id)) }
+  }
+
+  @check_choice(jobs.map(((one, _)) => one))
+  for (one, id) in jobs {
+    var asked = one
+    if @hung.has(one.worker) {
+      asked.held.push(HeldJob { id, given_at: @now })
+    } else {
+      @fleet.answer(one.worker.name, id, "a")
+      asked.missed.clear()
+    }
+
+    @connected.retain(other => other.worker != one.worker)
+    @connected.push(asked)
+  }
+
+  settle()  // Otherwise the next search could overtake these answers.
+}
+
+fn Model.apply(edit self, event: Event) {
+  match event {
+    :hang(worker) => @hung.add(worker)
+    :recover(worker) => @hung.swap_remove(worker)
+    :answer_last(worker) => {
+      edit one = @connected.first_where(other => other.worker == worker) else return
+      if one.held.pop() is some(job) {
+        @fleet.answer(worker.name, job.id, "a")
+        one.missed.clear()
+      } else if one.missed.last() is some(late) {
+        @fleet.answer(worker.name, late.id, "a")
+      }
+    }
+    :leave(worker) => {
+      at = @connected.find_where(one => one.worker == worker) else return
+      @fleet.leave(worker.name)
+      @timeouts.grow_by(@connected.remove(at).held.size, worker)
+    }
+    :rejoin(worker) => {
+      @apply(:leave(worker))
+      @fleet.join(worker.name, worker.ranker)
+      @connected.push(ModelWorker { worker })
+    }
+  }
+
+  settle()
+}
+
+fn Model.pass_time(edit self, ticks: Int) {
+  @now += ticks
+  for edit one in @connected {
+    while one.held.first() is some(job) and job.given_at + ticks_to_timeout <= @now {
+      one.missed.push(one.held.remove(0))
+      @timeouts.push(one.worker)
+    }
+  }
+}
+
+fn check_rounds(hung: [Worker], rounds: [Round]) {
+  with_relay(() => {
+    var model = Model { fleet: Fleet([]), hung: Set.of(hung) }
+    for worker in Worker.all { model.apply(:rejoin(worker)) }
+
+    began = Clock.monotonic()
+    for round in rounds {
+      model.apply(round.event)
+      for _ in 0..round.searches { model.search() }
+      expect Clock.monotonic() < began + tick * model.now + 490ms
+      model.pass_time(round.ticks)
+      wait(began + tick * model.now - Clock.monotonic())
+    }
+
+    model.pass_time(ticks_to_timeout)
+    wait(tick * ticks_to_timeout)
+    rows = ["ash", "elm", "oak"].map(name => {
+      workers = model.connected.count(one => one.worker.ranker == name)
+      timeouts = model.timeouts.count(worker => worker.ranker == name)
+      "\n{name} workers={workers} timeouts={timeouts} active"
+    })
+
+    expect report("RANKERS") == "OK 3" + rows.join("")
+  })
+}
+
+fn busy_round(event: Event, ticks: Ticks = 2) -> Round { Round { event, searches: 10, ticks } }
+
+test "however workers hang, each search goes to those that the model allows" (
+  hung: [Bool; 5],
+  first: Event,
+  rounds: Rounds,
+) {
+  // The first round has enough searches to stall most of those that are hung.
+  check_rounds(Worker.all.filter(worker => hung[Int(worker)]), [busy_round(first)] + rounds)
+}
+
+test "it does for every set of hung workers, as they stall, are tried again and lose their rivals" {
+  hung = Worker.all.filter(_ => each(false, true))
+  check_rounds(hung, [
+    busy_round(:answer_last(:oak_1)),
+    busy_round(:answer_last(:oak_1), 5),
+    busy_round(:answer_last(:oak_1), 1),
+    busy_round(:answer_last(:ash_1), 5),
+    busy_round(:leave(:oak_1), 5),
+    busy_round(:leave(:elm_1), 5),
+    busy_round(:leave(:elm_2)),
+  ])
 }
