@@ -5,10 +5,10 @@
   connected is enough for rule 7. So a winner that has hung, or that times out on the searches it
   would lose, can retire the only ranker that works, and searches then fail until a new name signs
   in. The alternatives are to ask for recent answers, or to fall back on retired rankers.
-- **Should a ranker that keeps timing out be retired, or get less traffic?** Here it gets neither,
-  since those searches count for neither side, and its contests keep the highest weight. With one
-  hung ranker among three, two searches in three wait for the whole timeout. With two among four,
-  one in six fails. A hung worker likewise keeps its turn among its ranker's workers.
+- **Should a stalled worker be tried again when its ranker has no working rival?** Here it isn't.
+  Every search needs a worker that isn't stalled, and a ranker gets one job for each, so its other
+  workers take them all. One that has recovered sits idle until it reconnects, a rival works, or the
+  others stall or leave. The alternative is to send it a spare copy of a job.
 - **Do a ranker's picks count once its rival has run out?** Here they do, so a ranker that finds
   what people click beats one that finds nothing. The price is that padding pays: if people click by
   position alone, a ranker with three results is retired by one with the same three and seven of
@@ -22,13 +22,17 @@
 5. A search on which either ranker timed out counts for neither.
 6. A search is tallied once, with every click that was confirmed, even if the relay crashes.
 7. A ranker is retired only if it's clearly losing to a rival that's there to take its searches.
+8. While an active ranker has a worker that isn't stalled, no search is sent only to stalled workers.
 
 ## Other rules
 - If one ranker times out, the caller gets the other's list. If both do, it gets `ERR timed_out`.
 - A worker that disconnects or sends a malformed line has timed out on the jobs that it held.
+- If both of a search's turns fall to stalled workers, one gives way to an unstalled worker of its
+  ranker, and keeps its place in line. Two rankers with only stalled workers don't meet, unless every
+  active ranker's workers are stalled.
 - A worker that has jobs waiting to be written, and reads nothing for a minute, is disconnected.
 - The timeout includes the relay's own delays, so an overloaded relay can add to a prompt ranker's
-  timeouts.
+  timeouts, and stall its workers.
 - While the relay shuts down, no timeouts are added to a ranker's count. Idle workers are
   disconnected first, so a search that arrives then may get `ERR no_rankers` or `ERR timed_out`.
 - An empty ranking is an answer. A late or repeated one is ignored, with no reply.

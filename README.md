@@ -79,6 +79,14 @@ after a refused sign-in, `ERR bad_line` or `ERR retired`. A click is always safe
 **Traffic.** A pair of connected rankers meets in proportion to its weight. That's highest for a new
 or level contest, and falls toward a tenth of that as the wins settle at 65 to 35 or wider.
 
+**Stalls.** A worker is one connection of a ranker. It's stalled once three of its jobs have timed out
+with no answer in time between them, until it answers one in time or reconnects. A stalled worker is
+passed over for five seconds after each timeout, and while it holds a job, so it's tried with one
+job at a time. A ranker whose workers are all passed over is left out of the draw, and its
+`timeouts=` doesn't grow. If one ranker is left, it answers alone. Each search goes to at least one
+worker that isn't stalled, and if no active ranker has one, nobody is passed over. Stalling retires
+nobody, and `workers=` counts stalled workers too.
+
 **Retirement.** A ranker is retired when it's so far behind a connected, active rival that two equal
 rankers would get there less than once in 1,000 contests, however long they ran. That takes 0 to 49,
 or about 220 to 330, or about 4,760 to 5,240. The odds suppose that searches are independent.

@@ -61,6 +61,7 @@ fn make_search(late: Ranker?) -> ModelSearch {
   reply = receive("site")
   for (ranker, answer) in late_answers { expect post(ranker.name, answer) == "" }
   expect in_time.size + late_answers.size == 2
+  if not late_answers.is_empty() { wait(5s) }  // If it has stalled, it's passed over until then.
 
   results: List<Text> = results_in(reply).words().map(id => copy id)
   offered = in_time.map(ranker => ranker.results).join(" ").words().list()

@@ -150,6 +150,7 @@ test "a worker that stops reading costs a search no more than the timeout" {
       expect post("site", "SEARCH 4 {"q".repeat(4_096)}\n") == ""
       answer_next_job("old", "a b")
       expect results_in(receive("site", 2s)) == "a b"
+      wait(5s)  // It would be passed over otherwise, and its socket wouldn't fill.
     }
   })
 }

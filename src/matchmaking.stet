@@ -37,13 +37,15 @@ pub proof fn closer_weighs_more(closer: Tally, wider: Tally) {
   claim weight(closer) >= weight(wider)
 }
 
-// Draws any pair, and keeps it with a chance that's in proportion to its weight. That takes at most
-// ten draws on average, however many pairs there are.
+// Draws any pair, and keeps it with a chance that's in proportion to its weight, so long as one of
+// the two is dependable. If they all are, that takes at most ten draws on average, however many
+// pairs there are.
 pub fn choose_rivals(
   contenders: [RankerName],
+  is_dependable: fn(RankerName) -> Bool,
   tally_of: fn(RankerName, RankerName) -> Tally,
 ) -> Rivals {
-  require contenders.size >= 2
+  require contenders.size >= 2 and contenders.any(is_dependable)
 
   // They're two different contenders.
   claim any left in 0..contenders.size {
@@ -55,6 +57,7 @@ pub fn choose_rivals(
   loop {
     left = Random.below(contenders.size)
     right = (left + 1 + Random.below(contenders.size - 1)) % contenders.size
+    if not is_dependable(contenders[left]) and not is_dependable(contenders[right]) { continue }
     if Random.below(max_weight) < weight(tally_of(contenders[left], contenders[right])) {
       return Rivals { left: contenders[left], right: contenders[right] }
     }

@@ -15,6 +15,7 @@ test "each pair meets in proportion to its weight, and nobody meets itself" {
   for _ in 0..16_000 {
     rivals = choose_rivals(
       ["a", "b", "c"],
+      _ => true,
       (left, right) => tallies.get(pair_name(left, right)) else panic("no such pair"),
     )
     meetings.increment(pair_name(rivals.left, rivals.right))
@@ -23,6 +24,25 @@ test "each pair meets in proportion to its weight, and nobody meets itself" {
   expect meetings.get("ab") is some(9_600..=10_400)
   expect meetings.get("ac") is some(4_600..=5_400)
   expect meetings.get("bc") is some(800..=1_200)
+}
+
+// The weights are 1,000 and 500, and the margin is over six standard deviations.
+test "two rankers that aren't dependable never meet, and the other pairs keep their weights" {
+  var meetings = Map<Text, Int>()
+  for _ in 0..6_000 {
+    rivals = choose_rivals(
+      ["a", "b", "c"],
+      name => name == "a",
+      (left, right) => if pair_name(left, right) == "ac" {
+        Tally { wins: 200, losses: 300 }
+      } else {
+        Tally {}
+      },
+    )
+    meetings.increment(pair_name(rivals.left, rivals.right))
+  }
+
+  expect meetings.get("ab") is some(3_770..=4_230) and not meetings.has("bc")
 }
 
 fn pair_name(left: Str, right: Str) -> Text { [left, right].sorted().join("") }

@@ -2,6 +2,7 @@
 // of a ranker, which may have several. None of this is saved.
 import shared_state { KeyQueue, SharedState, Table, Tx, Visitor }
 import tasks
+import ./health { Health }
 import ./matchmaking
 import ./tally { Tally }
 import ./terms { Query, RankerName, Ranking }
@@ -15,9 +16,10 @@ pub type JobId = distinct Int
 type Worker {
   owed: KeyQueue<JobId> = KeyQueue(),    // The jobs that a search is still waiting for.
   unsent: KeyQueue<JobId> = KeyQueue(),  // Those of them that haven't been written to its socket.
+  health: Health = Health(),
 }
 
-type Progress = waiting | answered(Ranking) | abandoned
+type Progress = waiting | answered(Ranking) | timed_out | abandoned
 data Job { worker: WorkerId, query: Query, progress: Progress = :waiting }
 
 pub type Pool {
@@ -64,26 +66,56 @@ fn workers_of(ranker: RankerName) -> List<WorkerId> {
 
 data Choice { ranker: RankerName, worker: WorkerId }
 
+// What a search asks of a worker.
+type Standard = unstalled | not_passed_over | connected
+
+fn Worker.meets(self, standard: Standard, now: MonotonicTime) -> Bool {
+  match standard {
+    :unstalled => not @health.is_stalled()
+    :not_passed_over => not @health.is_passed_over(not @owed.is_empty(), now)
+    :connected => true
+  }
+}
+
 // Returns a worker for each of two rankers, or fewer if there aren't two to ask.
 fn Pool.choose(
   self,
   active: [RankerName],
+  now: MonotonicTime,
   tally_of: pure fn(RankerName, RankerName) -> Tally,
 ) -> List<Choice> {
-  match active {
+  // One of the search's workers has to meet the first standard, and each of them the second.
+  (for_one, for_each) = if active.any(ranker => @has_worker(ranker, :unstalled, now)) {
+    (Standard.unstalled, Standard.not_passed_over)
+  } else {
+    (Standard.connected, Standard.connected)
+  }
+
+  match active.filter(ranker => @has_worker(ranker, for_each, now))[..] {
     [] => []
-    [only] => [@next_worker(only)]
-    else => {
-      rivals = matchmaking.choose_rivals(active, tally_of)
-      [@next_worker(rivals.left), @next_worker(rivals.right)]
+    [only] => [@next_worker(only, for_one, now)]
+    contenders => {
+      rivals =
+        matchmaking.choose_rivals(contenders, ranker => @has_worker(ranker, for_one, now), tally_of)
+      for_left = if @has_worker(rivals.right, for_one, now) { for_each } else { for_one }
+      left = @next_worker(rivals.left, for_left, now)
+      for_right = if @workers.at(left.worker).meets(for_one, now) { for_each } else { for_one }
+      [left, @next_worker(rivals.right, for_right, now)]
     }
   }
 }
 
-// Returns the ranker's least busy worker, and of equals the first in its line.
-fn Pool.next_worker(self, ranker: RankerName) -> Choice {
-  worker = @rankers.at(ranker).min_by(id => @workers.at(id).owed.size())
-  Choice { ranker, worker: worker else panic("a ranker is drawn only if it has a worker") }
+fn Pool.has_worker(self, ranker: RankerName, standard: Standard, now: MonotonicTime) -> Bool {
+  @rankers.at(ranker).any(id => @workers.at(id).meets(standard, now))
+}
+
+// Of the ranker's workers that meet the standard, returns the least busy, and of equals the first
+// in its line.
+fn Pool.next_worker(self, ranker: RankerName, standard: Standard, now: MonotonicTime) -> Choice {
+  worker = @rankers.at(ranker)
+    .filter(id => @workers.at(id).meets(standard, now))
+    .min_by(id => @workers.at(id).owed.size())
+  Choice { ranker, worker: worker else panic("a ranker is drawn only if it has such a worker") }
 }
 
 // ## Asking rankers
@@ -102,7 +134,7 @@ pub fn assign(
   tally_of: pure fn(RankerName, RankerName) -> Tally,
 ) -> Ticket {
   assignments = shared_state.change(Workers, (pool, tx) => {
-    choices = pool.choose(active, tally_of)
+    choices = pool.choose(active, Clock.monotonic(), tally_of)
     choices.map(choice => pool.give_job(edit tx, choice, query))
   })
 
@@ -128,7 +160,13 @@ fn Pool.give_job(edit self, edit tx: Tx, choice: Choice, query: Query) -> Assign
 
 // Returns none if the worker didn't answer in time, or left without answering.
 pub fn wait_for(job: JobId, timeout: Duration) -> Ranking? {
-  if not end_of(job).wait_until(timeout, () => progress_of(job) is not :waiting) { return none }
+  has_ended = end_of(job).wait_until(timeout, () => progress_of(job) is not :waiting)
+
+  // If the search was called off, the worker didn't have its full time.
+  if not has_ended and not tasks.is_canceled() {
+    shared_state.change(Workers, (pool, tx) => pool.give_up(edit tx, job, :timed_out))
+  }
+
   if progress_of(job) is :answered(ranking) { ranking } else { none }
 }
 
@@ -139,10 +177,14 @@ fn progress_of(job: JobId) -> Progress {
 fn withdraw(assignments: [Assignment]) {
   shared_state.change(Workers, (pool, tx) => {
     for Assignment { job, .. } in assignments {
-      if pool.jobs.get(job)?.progress is some(:waiting) { pool.end_job(edit tx, job, :abandoned) }
+      pool.give_up(edit tx, job, :abandoned)
       pool.jobs.remove(job)
     }
   })
+}
+
+fn Pool.give_up(edit self, edit tx: Tx, job: JobId, reason: Progress) {
+  if @jobs.get(job)?.progress is some(:waiting) { @end_job(edit tx, job, reason) }
 }
 
 // ## Working for a ranker
@@ -208,6 +250,12 @@ fn Pool.end_job(edit self, edit tx: Tx, job: JobId, progress: Progress) {
   edit worker = @workers.at_to_edit(id)
   worker.owed.remove(job)
   worker.unsent.remove(job)
+  match progress {
+    :answered(_) => worker.health.record_answer()
+    :timed_out => worker.health.record_timeout(Clock.monotonic())
+    :waiting | :abandoned => {}
+  }
+
   tx.wake_all(end_of(job))
   tx.wake_all(news_of(id))
 }

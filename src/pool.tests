@@ -105,3 +105,16 @@ test "idle workers take turns, and a busy one is passed over" {
     }
   })
 }
+
+test "a search that's called off doesn't count toward a stall" {
+  seat = join("old")
+  for _ in 0..2 { expect ask("old", query, 1s) is none }
+  _ = tasks.within(10ms, () => ask("old", query, 1s))
+  expect not seat.owes_answer()
+
+  _spare = join("old")
+  _ = ask_during(() => { expect seat.has_unsent_job() })
+  for _ in 0..2 {
+    _ = ask_during(() => { expect not seat.has_unsent_job() })
+  }
+}

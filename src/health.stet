@@ -1,0 +1,25 @@
+// How one worker's latest jobs ended, and so which searches it may be given.
+
+const timeouts_to_stall = 3
+const rest = 5s  // How long a stalled worker is passed over after each timeout.
+
+pub type Health {
+  timeouts_in_a_row: Size = 0,
+  last_timeout: MonotonicTime = MonotonicTime.distant_past(),
+}
+
+pub fn Health.new() -> Health { Health {} }
+
+// This is only for an answer that came in time.
+pub fn Health.record_answer(edit self) { @timeouts_in_a_row = 0 }
+
+pub fn Health.record_timeout(edit self, now: MonotonicTime) {
+  @timeouts_in_a_row += 1
+  @last_timeout = now
+}
+
+pub fn Health.is_stalled(self) -> Bool { @timeouts_in_a_row >= timeouts_to_stall }
+
+pub fn Health.is_passed_over(self, holds_job: Bool, now: MonotonicTime) -> Bool {
+  @is_stalled() and (holds_job or now < @last_timeout + rest)
+}
