@@ -1,11 +1,13 @@
 import system { FakeDisk }
 import server/saved_state
 import server/scenarios { wait }
-import ./clients { id_in, quick_window, report, results_in, with_quick_relay }
+import ./clients {
+  id_in, quick_timeout, quick_window, report, results_in, with_quick_relay, with_relay,
+}
 import ./pool { Workers }
 import ./samples { answer }
 import ./search { Search }
-import ./sockets { Fleet }
+import ./sockets { Fleet, front_ends, settle }
 
 // Opens a search in which "new" beats "old".
 fn open_win() {
@@ -73,5 +75,77 @@ test "a winner that has hung retires nobody until it answers again" with scenari
     expect results_in(fleet.search(both_answer).reply) is "o n" | "n o"
     wait(1_500ms)
     expect status_of_old() == "retired_by=new"
+  })
+}
+
+type Worker = new | spare  // These are both the winner's.
+type Reply = prompt | late | silent
+type Replies = List<Reply> where it.size <= 3
+type Step = searches(Replies) | leave(Worker) | rejoin(Worker)
+type Steps = List<Step> where it.size <= 5
+
+// `answering` has the winner's workers whose last job to end was answered in time.
+type Contest { fleet: Fleet, answering: Set<Worker> }
+
+// The searches overlap, so the prompt answers all come before any of the other jobs times out.
+fn Contest.search(edit self, replies: [Reply]) {
+  var sites = front_ends(replies.size), missed = List<(Worker, Text, Reply)>()
+  for at, reply in replies {
+    sites[at].send("SEARCH 2 shoes")
+    settle()
+    if @fleet.poll_job("old") is some(job) { @fleet.answer("old", job, "o p") }
+    for worker in Worker.all {
+      job = @fleet.poll_job(worker.name) else continue
+      if reply is :prompt {
+        @fleet.answer(worker.name, job, "n m")
+        @answering.add(worker)
+      } else {
+        missed.push((worker, job, reply))
+      }
+    }
+  }
+
+  wait(quick_timeout)
+  for (worker, job, reply) in missed {
+    @answering.swap_remove(worker)
+    if reply is :late { @fleet.answer(worker.name, job, "n m") }
+  }
+}
+
+fn Contest.apply(edit self, step: Step) {
+  match step {
+    :searches(replies) => @search(replies)
+    :leave(worker) => {
+      @fleet.leave(worker.name)
+      @answering.swap_remove(worker)
+    }
+    :rejoin(worker) => {
+      @apply(:leave(worker))
+      @fleet.join(worker.name, "new")
+    }
+  }
+}
+
+test "whatever the winner's workers do, a beaten ranker is retired just when one is answering" (
+  before_tally: Steps,
+  after_tally: Steps,
+) with scenarios {
+  with_relay(quick_timeout, 10s, () => {
+    var contest = Contest { fleet: whitewash_old(), answering: Set.of([Worker.new]) }
+    for step in before_tally { contest.apply(step) }
+    wait(12s)
+
+    for step in after_tally {
+      if not contest.answering.is_empty() { break }
+      expect status_of_old() == "active"
+
+      // If searches overlapped now, the referee might or might not look between their ends.
+      contest.apply(
+        if step is :searches(replies) { :searches(replies.first_items(1)) } else { step }
+      )
+      wait(1_500ms)
+    }
+
+    expect status_of_old() == if contest.answering.is_empty() { "active" } else { "retired_by=new" }
   })
 }
