@@ -1,10 +1,6 @@
 # Notes
 
 ## Open questions
-- **Should a winner have to be answering, and not just connected, to retire its rival?** Here being
-  connected is enough for rule 7. So a winner that has hung, or that times out on the searches it
-  would lose, can retire the only ranker that works, and searches then fail until a new name signs
-  in. The alternatives are to ask for recent answers, or to fall back on retired rankers.
 - **Should a stalled worker be tried again when its ranker has no working rival?** Here it isn't.
   Every search needs a worker that isn't stalled, and a ranker gets one job for each, so its other
   workers take them all. One that has recovered sits idle until it reconnects, a rival works, or the
@@ -21,7 +17,7 @@
 4. Repeated clicks count once.
 5. A search on which either ranker timed out counts for neither.
 6. A search is tallied once, with every click that was confirmed, even if the relay crashes.
-7. A ranker is retired only if it's clearly losing to a rival that's there to take its searches.
+7. A ranker is retired only if it's clearly losing to an active rival that's answering.
 8. While an active ranker has a worker that isn't stalled, no search is sent only to stalled workers.
 
 ## Other rules
@@ -38,9 +34,8 @@
 - An empty ranking is an answer. A late or repeated one is ignored, with no reply.
 - With only one active ranker connected, it answers alone, and the search counts for nobody.
 - Equal numbers of clicks make a tie. Ties and unclicked searches don't affect traffic or retirement.
-- Searches are tallied, and losers retired, about once a second.
-- A winner has to be connected when a retirement is decided. If it leaves while that's being saved,
-  the retirement stands.
+- Searches are tallied, and losers retired, about once a second. A winner has to be answering at one
+  of those moments.
 - A search's reply waits for the disk, so that its id survives a crash.
 - While nothing can be saved, a ranker whose name is known can still sign in, but a new one can't,
   and timeouts go uncounted. A full disk doesn't stop tallies or retirements while the store's own

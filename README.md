@@ -87,9 +87,14 @@ job at a time. A ranker whose workers are all passed over is left out of the dra
 worker that isn't stalled, and if no active ranker has one, nobody is passed over. Stalling retires
 nobody, and `workers=` counts stalled workers too.
 
-**Retirement.** A ranker is retired when it's so far behind a connected, active rival that two equal
-rankers would get there less than once in 1,000 contests, however long they ran. That takes 0 to 49,
-or about 220 to 330, or about 4,760 to 5,240. The odds suppose that searches are independent.
+**Retirement.** A ranker is retired when it's so far behind an active rival that two equal rankers
+would get there less than once in 1,000 contests, however long they ran. That takes 0 to 49, or
+about 220 to 330, or about 4,760 to 5,240. The odds suppose that searches are independent.
+
+The winner also has to be answering: for at least one of its connected workers, the job that ended
+last was answered in time. Until then the loser stays active, and the tallies go on. That's only
+checked when the retirement is decided. It stands if the winner hangs or leaves afterwards, or has
+hung with no job timed out yet, even if that leaves no ranker that works.
 
 ## What's proved
 
@@ -135,7 +140,7 @@ A proof covers the calls that return, and takes the store and the random numbers
   unclicked searches make no difference.
 - No change retires a ranker unless it's clearly losing to an active rival, and none brings one back
   or moves a name to another team.
-- The referee retires a ranker only for a winner that's in its latest list of connected rankers, and
+- The referee retires a ranker only for a winner that's in its latest list of answering rankers, and
   its search for such a loser misses none. Keeping that list right is only tested.
 
 **Also checked on every change,** which isn't saved if the check fails: the rules above that say "no

@@ -4,7 +4,7 @@ import server/saved_state
 import server/scenarios
 import ./clients { connect, id_in, results_in, search, with_relay }
 import ./pool { Seat, Workers }
-import ./samples { ranking }
+import ./samples { answer_next_job }
 
 // ## The coins
 
@@ -58,12 +58,6 @@ fn timed(line: Str) -> TimedReply {
   began = Clock.monotonic()
   reply = respond(request, timing) catch refusal { refusal.line() }
   TimedReply { line: reply, delay: Clock.monotonic() - began }
-}
-
-fn answer_next_job(seat: Seat, results: Str) {
-  expect seat.news().wait_until(1s, () => seat.has_unsent_job())
-  (job, _) = seat.take_unsent_job() else panic("it has no job")
-  seat.answer(job, ranking(results))
 }
 
 // Returns all that a front end sees of one search and its clicks, apart from the id. Both rankers

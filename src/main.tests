@@ -500,9 +500,12 @@ test "a loser keeps answering while the ranker that beat it is away, and retires
 
     // A ranker that hasn't beaten it is no stand-in for the winner.
     expect send("third", "RANKER {red_token} third") == "OK"
+    _ = search([("old", "a b"), ("third", "x y")])
     expect receive("old") == ""
 
+    close("third")
     expect send("new", "RANKER {red_token} new") == "OK"
+    _ = search(both_answer)
     expect receive("old") == "ERR retired"
   })
 }
@@ -531,6 +534,9 @@ test "a retired ranker finishes the job that it holds, but isn't asked again, ev
     expect post("site", "SEARCH 4 shoes\n") == ""
     job = id_in(receive("old"))
     expect send("new", "RANKER {red_token} new") == "OK"
+    expect post("other-site", "SEARCH 4 shoes\n") == ""
+    for (ranker, results) in both_answer { answer_next_job(ranker, results) }
+    expect receive("other-site").starts_with("RESULTS ")
     wait(1s)
     close("new")
     expect send("other-site", "SEARCH 4 shoes") == "ERR no_rankers"

@@ -52,6 +52,12 @@ pub fn connected_rankers() -> List<RankerName> {
   shared_state.read(Workers, pool => pool.rankers.keys())
 }
 
+pub fn answering_rankers() -> List<RankerName> {
+  shared_state.read(Workers, pool => {
+    pool.rankers.keys_where((_, line) => line.any(id => pool.workers.at(id).health.is_answering()))
+  })
+}
+
 pub fn worker_count(ranker: RankerName) -> Size { workers_of(ranker).size }
 
 pub fn wake_workers(ranker: RankerName) {

@@ -35,26 +35,26 @@ fn close_due_searches() {
 }
 
 fn retire_losers() {
-  // Each retirement goes by the latest list of who's connected.
+  // Each retirement goes by the latest list of who's answering.
   claim never uses State.retire_next except [retire_one]
-  claim before retire_one(present) {
-    last pool.connected_rankers returned connected and present == connected
+  claim before retire_one(given) {
+    last pool.answering_rankers returned answering and given == answering
   }
 
   loop {
-    connected = pool.connected_rankers()
-    if database.state().next_defeat(connected) is none { return }
-    defeat = retire_one(connected) else return
+    answering = pool.answering_rankers()
+    if database.state().next_defeat(answering) is none { return }
+    defeat = retire_one(answering) else return
     pool.wake_workers(defeat.loser)
     Log.line("retired {defeat.loser}, which lost to {defeat.winner}")
   }
 }
 
-fn retire_one(connected: [RankerName]) -> Defeat? {
-  claim before State.retire_next(_, present) { present == connected }
+fn retire_one(answering: [RankerName]) -> Defeat? {
+  claim before State.retire_next(_, given) { given == answering }
 
   state.save((saved, tx) => {
     tx.allow_when_full()  // Searches go on without room, so the loser would too.
-    saved.retire_next(connected)
+    saved.retire_next(answering)
   })
 }

@@ -5,9 +5,10 @@ import ./clients {
   id_in, quick_timeout, quick_window, report, results_in, with_quick_relay, with_relay,
 }
 import ./pool { Workers }
-import ./samples { answer }
+import ./samples { answer, answer_next_job, ask }
 import ./search { Search }
 import ./sockets { Fleet, front_ends, settle }
+import ./terms { Query }
 
 // Opens a search in which "new" beats "old".
 fn open_win() {
@@ -23,7 +24,11 @@ test "a loser is retired even while the disk is full"
   with saved_state.Store = database.open_in("data"), Workers = pool.new() {
     database.upkeep().run(() => {
       for name in ["old", "new"] { state.save((saved, _) => saved.enroll(name, "red")) }
-      _seat = pool.join("new")
+      seat = pool.join("new")
+      _ = tasks.all(
+        () => ask("new", Query { limit: 1, text: "shoes" }, 1s),
+        () => answer_next_job(seat, "x"),
+      )
       for _ in 0..49 { open_win() }
 
       Disk.free_bytes = 0

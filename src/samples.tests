@@ -1,5 +1,5 @@
 // Values and helpers for the tests that need no server.
-import ./pool
+import ./pool { Seat }
 import ./search { Answer }
 import ./tally { Tally }
 import ./terms { Query, RankerName, Ranking, ResultId }
@@ -17,4 +17,10 @@ pub fn ask(ranker: RankerName, query: Query, timeout: Duration) -> Ranking? {
   active = pool.connected_rankers().filter(name => name == ranker)
   ticket = pool.assign(active, query, (_, _) => Tally {})
   pool.wait_for(try ticket.assignments.first()?.job, timeout)
+}
+
+pub fn answer_next_job(seat: Seat, results: Str) {
+  expect seat.news().wait_until(1s, () => seat.has_unsent_job())
+  (job, _) = seat.take_unsent_job() else panic("it has no job")
+  seat.answer(job, ranking(results))
 }

@@ -311,14 +311,14 @@ pub fn State.contenders(self, connected: [RankerName]) -> List<RankerName> {
   connected.filter(name => not @is_retired(name))
 }
 
-// Finds a ranker to retire. The winner has to be a contender, so that someone is left to answer.
-pub fn State.next_defeat(self, connected: [RankerName]) -> Defeat? {
-  claim if result is some(defeat) { @is_defeat(defeat.loser, defeat.winner, connected) }
+// Finds a ranker to retire. The winner has to be active and answering, so that it can take over.
+pub fn State.next_defeat(self, answering: [RankerName]) -> Defeat? {
+  claim if result is some(defeat) { @is_defeat(defeat.loser, defeat.winner, answering) }
   claim if result is none {
-    every loser: RankerName, winner: RankerName { not @is_defeat(loser, winner, connected) }
+    every loser: RankerName, winner: RankerName { not @is_defeat(loser, winner, answering) }
   }
 
-  for winner in @contenders(connected) {
+  for winner in @contenders(answering) {
     if @next_loser_to(winner) is some(loser) { return Defeat { loser, winner } }
   }
 
@@ -341,17 +341,17 @@ fn State.next_loser_to(self, winner: RankerName) -> RankerName? {
 }
 
 // Rankers retire one at a time, since each of several may be losing to the next.
-pub fn State.retire_next(edit self, connected: [RankerName]) -> Defeat? {
-  // Only that loser is retired, and its winner was connected and active.
+pub fn State.retire_next(edit self, answering: [RankerName]) -> Defeat? {
+  // Only that loser is retired, and its winner was answering and active.
   claim if result is some(defeat) {
-    (old self).is_defeat(defeat.loser, defeat.winner, connected)
+    (old self).is_defeat(defeat.loser, defeat.winner, answering)
       and @rankers.row(defeat.loser)?.retired_by == defeat.winner
       and @rankers.differs_only_at(old @rankers, defeat.loser)
   } else {
     identical(self, old self)
   }
 
-  defeat = try @next_defeat(connected)
+  defeat = try @next_defeat(answering)
   @update_ranker(defeat.loser, ranker => { ranker.retired_by = defeat.winner })
   defeat
 }
@@ -361,9 +361,9 @@ spec fn State.is_defeat(
   self,
   loser: RankerName,
   winner: RankerName,
-  connected: [RankerName],
+  answering: [RankerName],
 ) -> Bool {
-  connected.has(winner) and @rankers.row(winner)?.retired_by is none and @is_beaten(loser, winner)
+  answering.has(winner) and @rankers.row(winner)?.retired_by is none and @is_beaten(loser, winner)
 }
 
 // Whether `loser` is still active, and clearly losing to `winner`.

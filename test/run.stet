@@ -125,6 +125,7 @@ fn run_experiment() {
   relay = start_relay()
   with_rankers([("good", "a b c")], () => {
     wait_for_row("CONTESTS good", "bad wins={front_ends * 20} losses=0 ties=0 unclicked=0")
+    search_and_click("SEARCH 4 shoes", 1, 3, "a")  // The winner has to be answering.
     wait_for_row("RANKERS", "bad workers=0 timeouts=0 retired_by=good")
   })
 
