@@ -1,0 +1,59 @@
+// Which clicks earn credit when one ranker returns more results than the other.
+import server/scenarios { kill, start, wait }
+import ./clients { id_in, quick_window, report, results_in, with_quick_relay }
+import ./sockets { Fleet }
+
+with scenarios
+
+// Makes a search, clicks these results, and returns the list.
+fn search_and_click(edit fleet: Fleet, short: Str, long: Str, limit: Int, clicks: Str) -> Text {
+  reply = fleet.search([("short", short), ("long", long)], limit).reply
+  for id in clicks.words() {
+    expect fleet.site.request("CLICK {id_in(reply)} {id}") == "OK"
+  }
+
+  results_in(reply)
+}
+
+fn final_contests() -> Text {
+  wait(quick_window + 2s)
+  report("CONTESTS short")
+}
+
+test "clicks below the shorter answer's end earn nothing, even after a crash" {
+  with_quick_relay(() => {
+    var fleet = Fleet(["short", "long"])
+    for clicks in ["r", "a r s", "p b", ""] {
+      expect search_and_click(edit fleet, "a b", "p q r s t", 6, clicks) is "a p b q r s"
+        | "a p q b r s" | "p a b q r s" | "p a q b r s"
+    }
+
+    if each(false, true) {
+      kill()
+      start([])
+    }
+
+    expect final_contests() == "OK 1\nlong wins=1 losses=1 ties=1 unclicked=1"
+  })
+}
+
+test "repeating a result doesn't make an answer longer" {
+  with_quick_relay(() => {
+    var fleet = Fleet(["short", "long"])
+    expect search_and_click(edit fleet, "a a a", "a p q", 3, "p") == "a p q"
+    expect final_contests() == "OK 1\nlong wins=0 losses=0 ties=1 unclicked=0"
+  })
+}
+
+test "empty answers don't get a ranker retired" {
+  with_quick_relay(() => {
+    var fleet = Fleet(["short", "long"])
+    for _ in 0..60 {
+      expect search_and_click(edit fleet, "", "p q", 2, "p") == "p q"
+    }
+
+    expect final_contests() == "OK 1\nlong wins=0 losses=0 ties=60 unclicked=0"
+    expect report("RANKERS")
+      == "OK 2\nlong workers=1 timeouts=0 active\nshort workers=1 timeouts=0 active"
+  })
+}
