@@ -39,7 +39,8 @@ fn ModelSearch.click(edit self, position: Position) {
 }
 
 fn ModelSearch.credit(self, ranker: Ranker) -> Int {
-  @clicked.count(id => id.starts_with(ranker.name))
+  places = @in_time.map(asked => asked.results.words().count()).min() else panic("nobody answered")
+  @results.first_items(places).count(id => @clicked.has(id) and id.starts_with(ranker.name))
 }
 
 // Makes a search. If `late` is asked, it answers only after the front end has had its reply.

@@ -61,3 +61,30 @@ test "with no answer, there's no list" {
   expect search_of(:alone(silence("old"))) fails :timed_out
   expect search_of(:rivals(silence("old"), silence("new"))) fails :timed_out
 }
+
+type FewIds = Int where 0 <= it < 8
+type Ids = List<FewIds> where it.size <= 100
+type ShortLimit = Int where 1 <= it <= 8
+
+fn words(ids: Ids) -> Text { ids.map(id => "{id}").join(" ") }
+
+test "if people click by position alone, each ranker wins on as many of the coins' outcomes" (
+  left_ids: Ids,
+  right_ids: Ids,
+  limit: ShortLimit,
+  is_clicked: [Bool; 8],
+) {
+  verdicts = List.filled_by(16, tosses => {
+    coins = List.filled_by(4, round => Side.all[(tosses >> round) & 1])
+    var search =
+      Search(:rivals(answer("old", words(left_ids)), answer("new", words(right_ids))), coins, limit)
+    for at, id in search.results() {
+      if is_clicked[at] { search.click(id) }
+    }
+
+    search.outcome()?.verdict
+  })
+
+  expect verdicts.count(verdict => verdict == :won_by(:left))
+    == verdicts.count(verdict => verdict == :won_by(:right))
+}
