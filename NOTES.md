@@ -5,10 +5,6 @@
   Every search needs a worker that isn't stalled, and a ranker gets one job for each, so its other
   workers take them all. One that has recovered sits idle until it reconnects, a rival works, or the
   others stall or leave. The alternative is to send it a spare copy of a job.
-- **Do a ranker's picks count once its rival has run out?** Here they do, so a ranker that finds
-  what people click beats one that finds nothing. The price is that padding pays: if people click by
-  position alone, a ranker with three results is retired by one with the same three and seven of
-  junk. The alternative is to credit only the picks that were made while both had results left.
 
 ## Rules that must always hold
 1. No result appears twice in a list.
@@ -19,6 +15,8 @@
 6. A search is tallied once, with every click that was confirmed, even if the relay crashes.
 7. A ranker is retired only if it's clearly losing to an active rival that's answering.
 8. While an active ranker has a worker that isn't stalled, no search is sent only to stalled workers.
+9. If people click by position alone, both rankers are equally likely to win a search, however many
+   results each returned.
 
 ## Other rules
 - If one ranker times out, the caller gets the other's list. If both do, it gets `ERR timed_out`.
@@ -33,7 +31,8 @@
   disconnected first, so a search that arrives then may get `ERR no_rankers` or `ERR timed_out`.
 - An empty ranking is an answer. A late or repeated one is ignored, with no reply.
 - With only one active ranker connected, it answers alone, and the search counts for nobody.
-- Equal numbers of clicks make a tie. Ties and unclicked searches don't affect traffic or retirement.
+- Ties and unclicked searches don't affect traffic or retirement.
+- An open search that was saved without a count of credited places credits its whole list.
 - Searches are tallied, and losers retired, about once a second. A winner has to be answering at one
   of those moments.
 - A search's reply waits for the disk, so that its id survives a crash.

@@ -76,6 +76,11 @@ after a refused sign-in, `ERR bad_line` or `ERR retired`. A click is always safe
 
 ## How it decides
 
+**Credit.** Only clicks on the first N places of a list earn credit, where N is the number of
+different results in the answer that has fewer. A click on a later place still gets `OK`, and a
+search whose clicks are all there is a tie. So finding more results than a rival earns nothing by
+itself, even if they're good, and an empty answer neither wins nor loses.
+
 **Traffic.** A pair of connected rankers meets in proportion to its weight. That's highest for a new
 or level contest, and falls toward a tenth of that as the wins settle at 65 to 35 or wider.
 
@@ -118,10 +123,11 @@ A proof covers the calls that return, and takes the store and the random numbers
 **Clicks**
 - A reply has an id only once the store has saved that list under it, with who picked what.
 - A click gets `OK` only once the store has saved it, and repeating it changes nothing.
-- No change to the saved data loses an open search's clicks, alters its list, its rivals or its
-  window, adds a click after the window, or closes the search before then.
-- The ranker with more of its picks clicked wins. Equal numbers tie, unless nothing was clicked.
-  Nobody wins without a click on a result that they returned and picked.
+- No change to the saved data loses an open search's clicks, alters its list, its credited places,
+  its rivals or its window, adds a click after the window, or closes the search before then.
+- The ranker with more of its picks clicked in the first N places wins. Equal numbers tie, unless
+  nothing at all was clicked. Nobody wins without a click there on a result that they returned and
+  picked.
 - A saved search counts exactly when it has both rankers' answers, and no click changes that.
   Collecting the answers, and deciding that one is late, are only tested.
 

@@ -1,5 +1,5 @@
 // Which clicks earn credit when one ranker returns more results than the other.
-import server/scenarios { kill, start, wait }
+import server/scenarios { kill, move_clock, start, wait, write_file }
 import ./clients { id_in, quick_window, report, results_in, with_quick_relay }
 import ./sockets { Fleet }
 
@@ -55,5 +55,29 @@ test "empty answers don't get a ranker retired" {
     expect final_contests() == "OK 1\nlong wins=0 losses=0 ties=60 unclicked=0"
     expect report("RANKERS")
       == "OK 2\nlong workers=1 timeouts=0 active\nshort workers=1 timeouts=0 active"
+  })
+}
+
+// A relay that credited every place wrote these. "short" answered `a` and "long" `p q` to three
+// searches. One was tallied with a click on `q`. The others are open until 2037, and one of them
+// has a click on `q` too.
+const first_layout = embed "first_layout/"
+const unclicked_id = "06648b795cd27025a16f30e0ff5a035f"
+
+test "data in the first layout keeps its tallies, and its open searches credit every place" {
+  with_quick_relay(() => {
+    kill()
+    for (name, contents) in first_layout { write_file("data/{name}", contents) }
+    start([])
+    expect report("CONTESTS short") == "OK 1\nlong wins=0 losses=1 ties=0 unclicked=0"
+
+    var fleet = Fleet(["short", "long"])
+    expect fleet.site.request("CLICK {unclicked_id} q") == "OK"
+    _ = search_and_click(edit fleet, "a", "p q", 3, "q")
+    kill()
+    start([])
+
+    move_clock(100_000h)
+    expect final_contests() == "OK 1\nlong wins=0 losses=3 ties=1 unclicked=0"
   })
 }

@@ -86,6 +86,12 @@ fn first_unused(ranking: [ResultId], from: Size, picks: [Pick]) -> Size {
   rank
 }
 
+// How many places at the top of the list neither ranker can run out in, however the coins fall.
+// Counting until one does run out would depend on the coins, and favor one side.
+pub fn fair_places(left: [ResultId], right: [ResultId]) -> Size {
+  min(Set.of(left).size, Set.of(right).size)
+}
+
 // ## The terms of the claims
 
 pub spec fn has_no_repeats(picks: [Pick]) -> Bool {

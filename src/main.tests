@@ -255,7 +255,7 @@ test "a search waits for a slow disk, so that its id survives a power failure" {
 
 // ## Tallying
 
-const both_answer: [(Str, Str)] = [("old", "a b"), ("new", "x y")]
+const both_answer: [(Str, Str)] = [("old", "a b c d"), ("new", "x y z w")]
 
 fn search_and_click(answers: [(Str, Str)], clicks: Str) {
   id = id_in(search(answers))

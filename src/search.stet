@@ -3,7 +3,7 @@
 import server/store
 import ./draft { Pick, Side }
 import ./refusal { Refusal }
-import ./terms { Limit, RankerName, Ranking, ResultId }
+import ./terms { Limit, max_results, RankerName, Ranking, ResultId }
 
 // `ranking` is none if the ranker didn't answer in time.
 pub data Answer { ranker: RankerName, ranking: Ranking? }
@@ -30,6 +30,10 @@ pub type Search {
   picks: List<Pick>,
   rivals: Rivals?,      // This is none if the search counts for nobody.
   clicked: List<Bool>,  // One for each pick, so that a click takes no more memory.
+
+  // Clicks earn credit only on this many places, from the top. A search that was saved without
+  // this field credits them all.
+  credited_places: Size = max_results,
 } where clicked.size == picks.size
   // allow(slow-guard): a search has at most 100 picks.
   claim draft.has_no_repeats(@picks)
@@ -88,12 +92,14 @@ pub fn Search.new(answers: Answers, coins: [Side], limit: Limit) -> Search {
     outcome.rivals == Rivals { left: left.ranker, right: right.ranker }
   }
 
-  // Two rankings are always drafted, so `interleave`'s claims hold of the list.
+  // Two rankings are always drafted, so `interleave`'s claims hold of the list. It has a credited
+  // place for each different result of the ranker that has fewer.
   claim if succeeds
       and answers is :rivals(left, right)
       and left.ranking is some(left_ranking)
       and right.ranking is some(right_ranking) {
     result.picks == draft.interleave(left_ranking, right_ranking, coins, limit)
+      and result.credited_places == min(Set.of(left_ranking).size, Set.of(right_ranking).size)
   }
 
   // With one ranking, the list is that ranker's own.
@@ -115,6 +121,7 @@ pub fn Search.new(answers: Answers, coins: [Side], limit: Limit) -> Search {
       (some(left_ranking), some(right_ranking)) => Search.unclicked(
         draft.interleave(left_ranking, right_ranking, coins, limit),
         Rivals { left: left.ranker, right: right.ranker },
+        draft.fair_places(left_ranking, right_ranking),
       )
       else => Search.uncontested(left.ranking else right.ranking, coins, limit)
     }
@@ -123,13 +130,13 @@ pub fn Search.new(answers: Answers, coins: [Side], limit: Limit) -> Search {
 
 fn Search.uncontested(ranking: Ranking?, coins: [Side], limit: Limit) -> Search {
   results = ranking else fail Refusal.timed_out
-  Search.unclicked(draft.interleave(results, [], coins, limit), none)
+  Search.unclicked(draft.interleave(results, [], coins, limit), none, 0)
 }
 
-fn Search.unclicked(take picks: List<Pick>, rivals: Rivals?) -> Search {
+fn Search.unclicked(take picks: List<Pick>, rivals: Rivals?, credited_places: Size) -> Search {
   proved require draft.has_no_repeats(picks)
 
-  Search { clicked: List.filled(picks.size, false), picks, rivals }
+  Search { clicked: List.filled(picks.size, false), picks, rivals, credited_places }
 }
 
 // The list, as the caller sees it.
@@ -174,6 +181,7 @@ pub spec fn Search.was_clicked(self, id: Str) -> Bool {
 pub fn Search.keeps(self, earlier: Search) -> Bool {
   @picks == earlier.picks
     and @rivals == earlier.rivals
+    and @credited_places == earlier.credited_places
     and every at, was_clicked in earlier.clicked { @clicked[at] or not was_clicked }
 }
 
@@ -181,7 +189,8 @@ pub fn Search.keeps(self, earlier: Search) -> Bool {
 pub fn Search.outcome(self) -> Outcome? {
   claim result?.rivals == @rivals
 
-  // The ranker with more of its picks clicked wins, and equal numbers tie unless both are zero.
+  // The ranker with more of its picks clicked in the credited places wins. Equal numbers tie,
+  // unless nothing in the whole list was clicked.
   claim if result is some(outcome) {
     match outcome.verdict {
       :won_by(:left) => @clicked_picks(:left) > @clicked_picks(:right)
@@ -195,28 +204,31 @@ pub fn Search.outcome(self) -> Outcome? {
 }
 
 spec fn Search.clicked_picks(self, side: Side) -> Int {
-  range_list(0, @picks.size).count(at => @picks[at].side == side and @clicked[at])
+  range_list(0, @picks.size)
+    .count(at => at < @credited_places and @picks[at].side == side and @clicked[at])
 }
 
 fn Search.verdict(self) -> Verdict {
-  // Nobody wins without a click on a pick of their own.
+  // Nobody wins without a click on a pick of their own, in a credited place.
   claim if result is :won_by(winner) {
-    any at, pick in @picks { pick.side == winner and @clicked[at] }
+    any at, pick in @picks {
+      at < @credited_places and pick.side == winner and @clicked[at]
+    }
   }
 
   (left, right) = (@credit(:left), @credit(:right))
   if left > right { return :won_by(:left) }
   if right > left { return :won_by(:right) }
-  if left == 0 { :unclicked } else { :tied }
+  if @clicked.has(true) { :tied } else { :unclicked }
 }
 
-// How many of this side's picks were clicked.
+// How many of this side's picks in the credited places were clicked.
 fn Search.credit(self, side: Side) -> Size {
   claim result == @clicked_picks(side)
 
   var credit: Size = 0
   for at, pick in @picks {
-    if pick.side == side and @clicked[at] { credit += 1 }
+    if at < @credited_places and pick.side == side and @clicked[at] { credit += 1 }
   }
 
   credit

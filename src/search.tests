@@ -4,7 +4,7 @@ fn search_of(answers: Answers) -> Search { Search(answers, [:left, :right], 4) }
 
 // In this search, the left ranker picks a and b, and the right one x and y.
 fn verdict_after(clicks: Str) -> Verdict? {
-  var search = search_of(:rivals(answer("old", "a b c"), answer("new", "a x y")))
+  var search = search_of(:rivals(answer("old", "a b c d"), answer("new", "a x y z")))
   expect search.results() == ranking("a x y b")
   for id in ranking(clicks) { search.click(id) }
 
@@ -54,7 +54,17 @@ test "with only one answer, the caller gets that ranker's list and the search co
 test "an empty answer isn't a timeout" {
   var search = search_of(:rivals(answer("old", ""), answer("new", "x")))
   search.click("x")
-  expect search.outcome()?.verdict == :won_by(:right)
+  expect search.outcome()?.verdict == :tied
+}
+
+test "whichever way the coin falls, one result against two credits just the first place" {
+  coin = each(Side.all)
+  var search = Search(:rivals(answer("old", "a"), answer("new", "p q")), [coin, coin], 3)
+  for id in search.results()[1..] { search.click(id) }
+  expect search.outcome()?.verdict == :tied
+
+  search.click(search.results()[0])
+  expect search.outcome()?.verdict == :won_by(coin)
 }
 
 test "with no answer, there's no list" {

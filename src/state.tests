@@ -25,7 +25,7 @@ fn state_with_whitewashes(whitewashes: [(RankerName, RankerName)]) -> State {
 }
 
 fn sample_search() -> Search {
-  Search(:rivals(answer("a", "x"), answer("b", "y")), [:left], 2)
+  Search(:rivals(answer("a", "x y"), answer("b", "y x")), [:left], 2)
 }
 
 test "a search stops taking clicks just as it falls due, whatever order the windows close in" {
@@ -65,7 +65,11 @@ fn is_allowed(now: Moment = noon, make_edit: fn(edit State)) -> Bool {
   _ = before.retire_next(["a"])
   before.open_search("s", sample_search(), noon)
   before.open_search("won", sample_search(), noon)
-  before.open_search("lost", Search(:rivals(answer("a", "y"), answer("c", "x")), [:left], 2), noon)
+  before.open_search(
+    "lost",
+    Search(:rivals(answer("a", "y x"), answer("c", "x y")), [:left], 2),
+    noon,
+  )
   before.open_search("alone", Search(:alone(answer("a", "x")), [:left], 2), noon)
   for search_id in ["won", "lost", "alone"] { before.click(search_id, "x", noon - 1s) }
 
@@ -138,12 +142,13 @@ test "a search can't close early, or take a click late" {
   expect not is_allowed(saved => saved.click("won", "y", noon - 1ms))
 }
 
-test "an open search can't lose a click, or change its pickers, its rivals or its window" {
+test "an open search can't lose a click, or change its pickers, rivals, credit or window" {
   (a, b, c) = (answer("a", "x y"), answer("b", "x y"), answer("c", "x y"))
   reopened = each(
     ("won", sample_search(), noon),
     ("s", Search(:rivals(a, b), [:right], 2), noon),
     ("s", Search(:rivals(a, c), [:left], 2), noon),
+    ("s", Search(:rivals(answer("a", "x"), b), [:left], 2), noon),
     ("s", sample_search(), noon + 1s),
   )
   (search_id, search, closes_at) = reopened

@@ -1,0 +1,2 @@
+
+3925502500 2251 7 3 1827
