@@ -128,6 +128,8 @@ A proof covers the calls that return, and takes the store and the random numbers
 - The ranker with more of its picks clicked in the first N places wins. Equal numbers tie, unless
   nothing at all was clicked. Nobody wins without a click there on a result that they returned and
   picked.
+- If the same places are clicked, turning every coin over swaps the winner, whatever the rankers
+  answered. So if people click by position alone, each is as likely to win as the other.
 - A saved search counts exactly when it has both rankers' answers, and no click changes that.
   Collecting the answers, and deciding that one is late, are only tested.
 

@@ -30,9 +30,9 @@ pub fn interleave(left: [ResultId], right: [ResultId], coins: [Side], limit: Siz
     is_best_unused(pick.id, if pick.side is :left { left } else { right }, result[..at])
   }
 
-  // The winner of the toss opens the round.
+  // The winner of the toss opens the round, and the other picks next.
   claim every at, pick in result {
-    if at % 2 == 0 and both_have_more(left, right, result[..at]) { pick.side == coins[at / 2] }
+    if both_have_more(left, right, result[..at]) { pick.side == whose_turn(coins, at) }
   }
 
   // The list is as long as was asked, unless both rankers ran out.
@@ -92,7 +92,37 @@ pub fn fair_places(left: [ResultId], right: [ResultId]) -> Size {
   min(Set.of(left).size, Set.of(right).size)
 }
 
+// Each of those places is filled, up to the limit, and the coins alone say by whom.
+pub proof fn fair_place_follows_coins(
+  left: [ResultId],
+  right: [ResultId],
+  coins: [Side],
+  limit: Size,
+  at: Size,
+) {
+  require limit <= 2 * coins.size and at < limit and at < fair_places(left, right)
+
+  claim interleave(left, right, coins, limit).get(at)?.side == whose_turn(coins, at)
+
+  picks = interleave(left, right, coins, limit)
+  earlier = picks[..min(at, picks.size)]
+  outlasts(left, earlier)
+  outlasts(right, earlier)
+}
+
+proof fn outlasts(ranking: [ResultId], picks: [Pick]) {
+  claim if picks.size < Set.of(ranking).size { not is_used_up(ranking, picks) }
+
+  if is_used_up(ranking, picks) {
+    pigeonhole(Set.of(ranking).keys(), id => id, picks.map(pick => pick.id))
+  }
+}
+
 // ## The terms of the claims
+
+pub spec fn whose_turn(coins: [Side], at: Int) -> Side {
+  if at % 2 == 0 { coins[at / 2] } else { coins[at / 2].other() }
+}
 
 pub spec fn has_no_repeats(picks: [Pick]) -> Bool {
   every later in 0..picks.size {

@@ -204,8 +204,8 @@ pub fn Search.outcome(self) -> Outcome? {
 }
 
 spec fn Search.clicked_picks(self, side: Side) -> Int {
-  range_list(0, @picks.size)
-    .count(at => at < @credited_places and @picks[at].side == side and @clicked[at])
+  range_list(0, min(@picks.size, @credited_places))
+    .count(at => @picks[at].side == side and @clicked[at])
 }
 
 fn Search.verdict(self) -> Verdict {
@@ -232,4 +232,42 @@ fn Search.credit(self, side: Side) -> Size {
   }
 
   credit
+}
+
+// If people click by position alone, turning every coin over swaps the winner. The coins are fair,
+// so each ranker is as likely to win as the other, whatever they answered.
+pub proof fn position_favors_neither(
+  answers: Answers,
+  coins: [Side],
+  limit: Limit,
+  one: Search,
+  turned: Search,
+  side: Side,
+) {
+  require limit <= 2 * coins.size and in_time(answers) == 2
+  require one.keeps(Search(answers, coins, limit))
+  require turned.keeps(Search(answers, coins.map(coin => coin.other()), limit))
+  require every at in 0..min(one.picks.size, turned.picks.size) {
+    one.clicked[at] == turned.clicked[at]
+  }
+
+  claim (one.outcome()?.verdict == :won_by(side))
+    == (turned.outcome()?.verdict == :won_by(side.other()))
+
+  :rivals(Answer { ranking: some(left), .. }, Answer { ranking: some(right), .. }) =
+    answers else return
+  places = min(draft.fair_places(left, right), limit)
+  prove every at in 0..places {
+    at < one.picks.size
+      and at < turned.picks.size
+      and turned.picks[at].side == one.picks[at].side.other()
+  } by {
+    draft.fair_place_follows_coins(left, right, coins, limit, at)
+    draft.fair_place_follows_coins(left, right, coins.map(coin => coin.other()), limit, at)
+  }
+
+  prove min(one.picks.size, one.credited_places) == places
+  prove min(turned.picks.size, turned.credited_places) == places
+  prove one.clicked_picks(:left) == turned.clicked_picks(:right)
+  prove one.clicked_picks(:right) == turned.clicked_picks(:left)
 }
