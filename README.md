@@ -142,6 +142,12 @@ A proof covers the calls that return, and takes the store and the random numbers
   weighs at most half. A draw gives two different contenders. That it follows the weights, and
   leaves out retired rankers, is only tested.
 
+**Stalls**
+- While an active ranker has a worker that isn't stalled, the workers that are chosen for a search
+  include such a one, and none that's passed over. Stalls never leave a search with nobody to ask.
+- Judging which workers are stalled or passed over, listing the active rankers, taking turns and
+  sending the jobs to those that were chosen are only tested.
+
 **Retirement**
 - A ranker isn't judged to be clearly losing until it's at least 40 wins and 3.8 standard deviations
   behind. It always is if it has lost two to one over 1,000 or more decided searches. Ties and
@@ -158,4 +164,5 @@ relay, so these checks also guard data that was saved earlier.
 **Only tested:** everything else. That includes the protocol and sign-in, that valid searches are
 answered, the odds of a wrong retirement (over the first 5,000 decided searches), and that confirmed
 clicks survive crashes and races. Generated experiments with three rankers, late answers and power
-failures are compared with a plain model.
+failures are compared with a plain model. So is who gets each search, and when a loser is retired, as
+workers hang, recover and leave.

@@ -90,6 +90,20 @@ fn Pool.choose(
   now: MonotonicTime,
   tally_of: pure fn(RankerName, RankerName) -> Tally,
 ) -> List<Choice> {
+  // Only active rankers are asked, each through a worker of its own.
+  claim every choice in result {
+    active.has(choice.ranker) and @rankers.at(choice.ranker).has(choice.worker)
+  }
+
+  // Stalls never leave a search with nobody to ask.
+  claim if active.any(ranker => @can_meet(ranker, :connected, now)) { 1 <= result.size <= 2 }
+
+  // If there's an unstalled worker, the search goes to one, and to none that's passed over.
+  claim if active.any(ranker => @can_meet(ranker, :unstalled, now)) {
+    result.any(choice => @meets(choice.worker, :unstalled, now))
+      and result.all(choice => @meets(choice.worker, :not_passed_over, now))
+  }
+
   // One of the search's workers has to meet the first standard, and each of them the second.
   (for_one, for_each) = if active.any(ranker => @has_worker(ranker, :unstalled, now)) {
     (Standard.unstalled, Standard.not_passed_over)
@@ -112,16 +126,29 @@ fn Pool.choose(
 }
 
 fn Pool.has_worker(self, ranker: RankerName, standard: Standard, now: MonotonicTime) -> Bool {
+  claim result == @can_meet(ranker, standard, now)
+
   @rankers.at(ranker).any(id => @workers.at(id).meets(standard, now))
 }
 
 // Of the ranker's workers that meet the standard, returns the least busy, and of equals the first
 // in its line.
 fn Pool.next_worker(self, ranker: RankerName, standard: Standard, now: MonotonicTime) -> Choice {
+  claim result.ranker == ranker and @rankers.at(ranker).has(result.worker)
+  claim @meets(result.worker, standard, now)
+
   worker = @rankers.at(ranker)
     .filter(id => @workers.at(id).meets(standard, now))
     .min_by(id => @workers.at(id).owed.size())
   Choice { ranker, worker: worker else panic("a ranker is drawn only if it has such a worker") }
+}
+
+spec fn Pool.meets(self, id: WorkerId, standard: Standard, now: MonotonicTime) -> Bool {
+  @workers.get(id) is some(worker) and worker.meets(standard, now)
+}
+
+spec fn Pool.can_meet(self, ranker: RankerName, standard: Standard, now: MonotonicTime) -> Bool {
+  @rankers.get(ranker) is some(line) and line.any(id => @meets(id, standard, now))
 }
 
 // ## Asking rankers

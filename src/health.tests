@@ -1,0 +1,14 @@
+test "the third timeout in a row, and each one after it, starts a rest of just five seconds" {
+  var health = Health(), now = Clock.monotonic()
+  for _ in 0..2 { health.record_timeout(now) }
+  health.record_answer()
+  for _ in 0..2 { health.record_timeout(now) }
+  expect not health.is_stalled() and not health.is_passed_over(true, now)
+
+  for _ in 0..2 {
+    health.record_timeout(now)
+    now += 5s
+    expect health.is_passed_over(false, now - 1ms) and not health.is_passed_over(false, now)
+    expect health.is_stalled() and health.is_passed_over(true, now + 10_000h)
+  }
+}
