@@ -104,6 +104,7 @@ pub proof fn fair_place_follows_coins(
 
   claim interleave(left, right, coins, limit).get(at)?.side == whose_turn(coins, at)
 
+  // There are too few earlier picks to have used up either ranking.
   picks = interleave(left, right, coins, limit)
   earlier = picks[..min(at, picks.size)]
   outlasts(left, earlier)

@@ -256,6 +256,8 @@ pub proof fn position_favors_neither(
 
   :rivals(Answer { ranking: some(left), .. }, Answer { ranking: some(right), .. }) =
     answers else return
+
+  // Each list follows its own coins in the credited places, so every one of them changes sides.
   places = min(draft.fair_places(left, right), limit)
   prove every at in 0..places {
     at < one.picks.size
