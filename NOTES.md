@@ -5,6 +5,9 @@
   Every search needs a worker that isn't stalled, and a ranker gets one job for each, so its other
   workers take them all. One that has recovered sits idle until it reconnects, a rival works, or the
   others stall or leave. The alternative is to send it a spare copy of a job.
+- **Should an empty answer show that a worker is working?** Here it does, like any answer in time. So
+  a winner that has begun to answer every search with nothing can still retire its rival, and never
+  stalls or loses. The alternative is to count it as answering only if its last answer had results.
 
 ## Rules that must always hold
 1. No result appears twice in a list.
