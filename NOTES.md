@@ -1,13 +1,10 @@
 # Notes
 
 ## Open questions
-- **Should a stalled worker be tried again when its ranker has no working rival?** Here it isn't.
-  Every search needs a worker that isn't stalled, and a ranker gets one job for each, so its other
-  workers take them all. One that has recovered sits idle until it reconnects, a rival works, or the
-  others stall or leave. The alternative is to send it a spare copy of a job.
-- **Should an empty answer show that a worker is working?** Here it does, like any answer in time. So
-  a winner that has begun to answer every search with nothing can still retire its rival, and never
-  stalls or loses. The alternative is to count it as answering only if its last answer had results.
+- **Should a ranker that's brought back from a pause have to answer again before it retires a rival?**
+  Here it doesn't. It's answering if its last job before the pause was answered, however long ago. So
+  a winner that hung while it was paused can retire a working rival, unless that's the baseline. The
+  alternative is that a pause makes the relay forget its workers' last answers.
 
 ## Rules that must always hold
 1. No result appears twice in a list.
@@ -16,10 +13,17 @@
 4. Repeated clicks count once.
 5. A search on which either ranker timed out counts for neither.
 6. A search is tallied once, with every click that was confirmed, even if the relay crashes.
-7. A ranker is retired only if it's clearly losing to an active rival that's answering.
+7. A ranker is retired only if it's active, and clearly losing to an active rival that's answering: the
+   job that one of the rival's workers ended last was answered in time, with at least one result.
 8. While an active ranker has a worker that isn't stalled, no search is sent only to stalled workers.
 9. If people click by position alone, both rankers are equally likely to win a search, however many
    results each returned.
+10. The baseline is never retired or paused, and while it has a worker that isn't passed over, every
+    search is sent to it. For every other rule it counts as active, and a paused ranker doesn't.
+11. No search that arrives after a pause is confirmed is sent to that ranker, until an engineer brings
+    it back.
+12. No engineer's command changes a tally or loses a click.
+13. A command gets `OK` only once it's saved, and only `BASELINE` ends a retirement.
 
 ## Other rules
 - If one ranker times out, the caller gets the other's list. If both do, it gets `ERR timed_out`.
@@ -32,7 +36,7 @@
   timeouts, and stall its workers.
 - While the relay shuts down, no timeouts are added to a ranker's count. Idle workers are
   disconnected first, so a search that arrives then may get `ERR no_rankers` or `ERR timed_out`.
-- An empty ranking is an answer. A late or repeated one is ignored, with no reply.
+- An empty ranking is an answer, and ends a stall. A late or repeated one is ignored, with no reply.
 - With only one active ranker connected, it answers alone, and the search counts for nobody.
 - Ties and unclicked searches don't affect traffic or retirement.
 - An open search that was saved without a count of credited places credits its whole list.
@@ -40,9 +44,10 @@
   of those moments.
 - A search's reply waits for the disk, so that its id survives a crash.
 - While nothing can be saved, a ranker whose name is known can still sign in, but a new one can't,
-  and timeouts go uncounted. A full disk doesn't stop tallies or retirements while the store's own
-  reserve lasts.
+  and timeouts go uncounted. A full disk doesn't stop tallies, retirements or engineers' commands
+  while the store's own reserve lasts.
 - A name belongs to the team that first used it, and each team may use 10,000.
-- Retirement is final, and tallies are never reset, so a changed ranker needs a new name.
+- Tallies are never reset, even by a rollback, so a changed ranker needs a new name.
+- A retired ranker's worker that's still finishing its jobs at a rollback stays connected.
 - A retired ranker isn't asked even if every active one has since disconnected.
 - The relay won't start if a front end's token is also a ranker's or an engineer's.
