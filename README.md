@@ -92,14 +92,18 @@ job at a time. A ranker whose workers are all passed over is left out of the dra
 worker that isn't stalled, and if no active ranker has one, nobody is passed over. Stalling retires
 nobody, and `workers=` counts stalled workers too.
 
+A stalled worker gets no spare copy of a job. So if its ranker has an unstalled worker and no working
+rival, it isn't tried, even once it has recovered. It sits idle until it reconnects, a rival works,
+or its ranker's other workers stall or leave.
+
 **Retirement.** A ranker is retired when it's so far behind an active rival that two equal rankers
 would get there less than once in 1,000 contests, however long they ran. That takes 0 to 49, or
 about 220 to 330, or about 4,760 to 5,240. The odds suppose that searches are independent.
 
 The winner also has to be answering: for at least one of its connected workers, the job that ended
-last was answered in time. Until then the loser stays active, and the tallies go on. That's only
-checked when the retirement is decided. It stands if the winner hangs or leaves afterwards, or has
-hung with no job timed out yet, even if that leaves no ranker that works.
+last was answered in time, with at least one result. Until then the loser stays active, and the
+tallies go on. That's only checked when the retirement is decided. It stands if the winner hangs or
+leaves afterwards, or has hung with no job timed out yet, even if that leaves no ranker that works.
 
 ## What's proved
 

@@ -1,7 +1,7 @@
 test "the third timeout in a row, and each one after it, starts a rest of just five seconds" {
   var health = Health(), now = Clock.monotonic()
   for _ in 0..2 { health.record_timeout(now) }
-  health.record_answer()
+  health.record_answer(["a"])
   for _ in 0..2 { health.record_timeout(now) }
   expect not health.is_stalled() and not health.is_passed_over(true, now)
 
@@ -11,4 +11,14 @@ test "the third timeout in a row, and each one after it, starts a rest of just f
     expect health.is_passed_over(false, now - 1ms) and not health.is_passed_over(false, now)
     expect health.is_stalled() and health.is_passed_over(true, now + 10_000h)
   }
+}
+
+test "an empty answer ends a stall, but only one with results counts as answering" {
+  var health = Health()
+  for _ in 0..3 { health.record_timeout(Clock.monotonic()) }
+
+  health.record_answer([])
+  expect not health.is_stalled() and not health.is_answering()
+  health.record_answer(["a"])
+  expect health.is_answering()
 }

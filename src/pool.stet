@@ -284,7 +284,7 @@ fn Pool.end_job(edit self, edit tx: Tx, job: JobId, progress: Progress) {
   worker.owed.remove(job)
   worker.unsent.remove(job)
   match progress {
-    :answered(_) => worker.health.record_answer()
+    :answered(ranking) => worker.health.record_answer(ranking)
     :timed_out => worker.health.record_timeout(Clock.monotonic())
     :waiting | :abandoned => {}
   }

@@ -41,7 +41,7 @@ test "a loser is retired even while the disk is full"
   }
 }
 
-// ## A winner that hangs
+// ## A winner that hangs, or turns empty
 
 const both_answer: [(Str, Str?)] = [("old", "o p"), ("new", "n m")]
 const new_hangs: [(Str, Str?)] = [("old", "o p"), ("new", none)]
@@ -83,13 +83,28 @@ test "a winner that has hung retires nobody until it answers again" with scenari
   })
 }
 
+test "a winner that has turned empty retires nobody until it has results again" with scenarios {
+  with_quick_relay(() => {
+    var fleet = whitewash_old()
+    expect results_in(fleet.search([("old", "o p"), ("new", "")]).reply) == "o p"
+    expect report("CONTESTS old") == "OK 0"
+
+    wait(quick_window + 2s)
+    expect status_of_old() == "active"
+
+    _ = fleet.search(both_answer)
+    wait(1_500ms)
+    expect status_of_old() == "retired_by=new"
+  })
+}
+
 type Worker = new | spare  // These are both the winner's.
-type Reply = prompt | late | silent
+type Reply = prompt | empty | late | silent
 type Replies = List<Reply> where it.size <= 3
 type Step = searches(Replies) | leave(Worker) | rejoin(Worker)
 type Steps = List<Step> where it.size <= 5
 
-// `answering` has the winner's workers whose last job to end was answered in time.
+// `answering` has the winner's workers whose last job to end was answered in time, with results.
 type Contest { fleet: Fleet, answering: Set<Worker> }
 
 // The searches overlap, so the prompt answers all come before any of the other jobs times out.
@@ -104,6 +119,9 @@ fn Contest.search(edit self, replies: [Reply]) {
       if reply is :prompt {
         @fleet.answer(worker.name, job, "n m")
         @answering.add(worker)
+      } else if reply is :empty {
+        @fleet.answer(worker.name, job, "")
+        @answering.swap_remove(worker)
       } else {
         missed.push((worker, job, reply))
       }
