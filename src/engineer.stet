@@ -1,9 +1,10 @@
-// Shows an engineer how the rankers are doing.
+// Shows an engineer how the rankers are doing, and takes their commands.
 import server/listener
 import ./pool
 import ./protocol { EngineerRequest }
 import ./refusal { Refusal }
-import ./state { database }
+import ./state { Command, database, State }
+import ./terms { RankerName }
 
 pub fn serve(edit connection: listener.Connection) {
   connection.send("OK\n")
@@ -11,16 +12,34 @@ pub fn serve(edit connection: listener.Connection) {
     connection.mark_idle()
     line = connection.read_line(protocol.max_line_size)
     request = protocol.parse_engineer_request(line) else fail Refusal.bad_line
-    connection.send(protocol.listing(report(request)) catch refusal { refusal.line() })
+    connection.send(respond(request) catch refusal { refusal.line() })
+    connection.flush()  // Otherwise this reply could wait for the next command's save.
   }
 }
 
-fn report(request: EngineerRequest) -> List<Text> {
-  saved = database.state()
+fn respond(request: EngineerRequest) -> Text {
   match request {
-    :rankers => saved.all_rankers()
-      .map(((name, ranker)) => protocol.ranker_row(name, ranker, pool.worker_count(name)))
-    :contests(name) =>
-      saved.rivals_of(name).map(rival => { protocol.contest_row(rival, saved.tally(name, rival)) })
+    :rankers => protocol.listing(ranker_rows(database.state()))
+    :contests(name) => protocol.listing(contest_rows(database.state(), name))
+    :command(command) => {
+      save_command(command)
+      "OK\n"
+    }
   }
+}
+
+fn save_command(command: Command) {
+  state.save((saved, tx) => {
+    tx.allow_when_full()  // Searches go on without room, so a broken ranker would too.
+    saved.apply(command)
+  })
+}
+
+fn ranker_rows(saved: State) -> List<Text> {
+  saved.all_rankers()
+    .map(((name, ranker)) => protocol.ranker_row(name, ranker, pool.worker_count(name)))
+}
+
+fn contest_rows(saved: State, name: RankerName) -> List<Text> {
+  saved.rivals_of(name).map(rival => protocol.contest_row(rival, saved.tally(name, rival)))
 }

@@ -1,7 +1,7 @@
 // The lines of the protocol, which README.md describes. Each parser returns none for a malformed
 // line.
 import ./pool { JobId }
-import ./state { Ranker }
+import ./state { Command, Ranker }
 import ./tally { Tally }
 import ./terms { Limit, Query, QueryText, RankerName, Ranking, ResultId }
 
@@ -15,7 +15,7 @@ pub type Greeting =
   | engineer(token: Text)
 
 pub type FrontEndRequest = search(Query) | click(search_id: Text, id: ResultId)
-pub type EngineerRequest = rankers | contests(RankerName)
+pub type EngineerRequest = rankers | contests(RankerName) | command(Command)
 
 pub data Ranked { job: JobId, ranking: Ranking }
 
@@ -49,6 +49,8 @@ pub fn parse_engineer_request(line: [u8]) -> EngineerRequest? {
   match (try line.utf8()).words().list() {
     ["RANKERS"] => :rankers
     ["CONTESTS", name] => :contests(try RankerName.of(name))
+    ["PAUSE", name] => :command(:pause(try RankerName.of(name)))
+    ["RESUME", name] => :command(:resume(try RankerName.of(name)))
     else => none
   }
 }
@@ -74,7 +76,14 @@ pub fn results_line(search_id: Text?, results: [ResultId]) -> Text {
 pub fn listing(rows: [Text]) -> Text { "OK {rows.size}\n" + rows.map(row => "{row}\n").join("") }
 
 pub fn ranker_row(name: RankerName, ranker: Ranker, workers: Size) -> Text {
-  status = if ranker.retired_by is some(winner) { "retired_by={winner}" } else { "active" }
+  status = if ranker.retired_by is some(winner) {
+    "retired_by={winner}"
+  } else if ranker.is_paused {
+    "paused"
+  } else {
+    "active"
+  }
+
   "{name} workers={workers} timeouts={ranker.timeouts} {status}"
 }
 

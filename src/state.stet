@@ -15,7 +15,11 @@ pub data Ranker {
   team: Text,  // The owner of the token that first signed in with this ranker's name.
   retired_by: RankerName? = none,  // The rival that it clearly lost to.
   timeouts: Size = 0,  // How many searches it failed to answer in time.
+  is_paused: Bool = false,
 }
+
+// What an engineer can change.
+pub type Command = pause(RankerName) | resume(RankerName)
 
 pub data Defeat { loser: RankerName, winner: RankerName }
 
@@ -83,8 +87,9 @@ pub State is saved_state.Stored {
     retirements_are_fair = after.rankers.all_changes(
       before.rankers,
       (name, earlier, later) => match (earlier?.retired_by, later?.retired_by) {
-        (none, some(winner)) =>
-          after.tally(name, winner).is_clearly_losing() and not after.is_retired(winner)
+        (none, some(winner)) => after.tally(name, winner).is_clearly_losing()
+          and before.is_active(name)
+          and after.is_active(winner)
         (was, now) => was == now
       },
     )
@@ -206,6 +211,7 @@ pub fn State.record_timeouts(edit self, names: [RankerName]) {
     invariant every other: RankerName {
       @rankers.row(other)?.team == (old @rankers).row(other)?.team
         and @rankers.row(other)?.retired_by == (old @rankers).row(other)?.retired_by
+        and @rankers.row(other)?.is_paused == (old @rankers).row(other)?.is_paused
     }
 
     @update_ranker(name, ranker => { ranker.timeouts += 1 })
@@ -217,6 +223,28 @@ fn State.update_ranker(edit self, name: RankerName, make_edit: fn(edit Ranker)) 
 }
 
 pub fn State.all_rankers(self) -> List<(RankerName, Ranker)> { @rankers.all().to_list() }
+
+fn State.is_active(self, name: RankerName) -> Bool {
+  claim result == (@rankers.row(name)?.retired_by is none and @rankers.row(name)?.is_paused != true)
+
+  ranker = @rankers.get(name)
+  ranker?.retired_by is none and ranker?.is_paused != true
+}
+
+// ## Engineers' commands
+
+pub fn State.apply(edit self, command: Command) {
+  match command {
+    :pause(name) => @set_paused(name, true)
+    :resume(name) => @set_paused(name, false)
+  }
+}
+
+fn State.set_paused(edit self, name: RankerName, is_paused: Bool) {
+  ranker = @rankers.get(name) else fail Refusal.unknown
+  if ranker.retired_by is not none { fail Refusal.retired }
+  @rankers.put(name, Ranker { ..ranker, is_paused })
+}
 
 // ## Searches
 
@@ -305,10 +333,10 @@ pub fn State.is_retired(self, name: RankerName) -> Bool {
 // Returns those of the connected rankers that may be given searches.
 pub fn State.contenders(self, connected: [RankerName]) -> List<RankerName> {
   claim every name: RankerName {
-    result.has(name) == (connected.has(name) and @rankers.row(name)?.retired_by is none)
+    result.has(name) == (connected.has(name) and @is_active(name))
   }
 
-  connected.filter(name => not @is_retired(name))
+  connected.filter(name => @is_active(name))
 }
 
 // Finds a ranker to retire. The winner has to be active and answering, so that it can take over.
@@ -334,7 +362,7 @@ fn State.next_loser_to(self, winner: RankerName) -> RankerName? {
 
   for row in @tallies.all().under(winner) {
     (_, loser) = row.key()
-    if row.value().reversed().is_clearly_losing() and not @is_retired(loser) { return loser }
+    if row.value().reversed().is_clearly_losing() and @is_active(loser) { return loser }
   }
 
   none
@@ -363,12 +391,12 @@ spec fn State.is_defeat(
   winner: RankerName,
   answering: [RankerName],
 ) -> Bool {
-  answering.has(winner) and @rankers.row(winner)?.retired_by is none and @is_beaten(loser, winner)
+  answering.has(winner) and @is_active(winner) and @is_beaten(loser, winner)
 }
 
 // Whether `loser` is still active, and clearly losing to `winner`.
 spec fn State.is_beaten(self, loser: RankerName, winner: RankerName) -> Bool {
-  @rankers.row(loser)?.retired_by is none
+  @is_active(loser)
     and @tallies.row((winner, loser)) is some(tally)
     and tally.reversed().is_clearly_losing()
 }

@@ -1,0 +1,101 @@
+// Runs the real main with an engineer who gives commands.
+import server/scenarios { wait }
+import ./clients { engineer_token, id_in, quick_window, results_in, with_quick_relay }
+import ./sockets { Client, Fleet, settle }
+
+const all_answer: [(Str, Str?)] = [("prod", "p q"), ("new", "n m"), ("alt", "a b")]
+
+// Some rankers, a front end, and an engineer who keeps one connection.
+type Lab { fleet: Fleet, engineer: Client }
+
+fn Lab.new(rankers: [Str]) -> Lab {
+  Lab { fleet: Fleet(rankers), engineer: Client("ENGINEER {engineer_token}") }
+}
+
+fn Lab.send(edit self, request: Str) -> Text { @engineer.request(request) }
+
+fn Lab.rows(edit self, request: Str) -> List<Text> {
+  count = @send(request).strip_prefix("OK ")?.to_int() else panic("that's not a listing")
+  var rows = List<Text>()
+  for _ in 0..count { rows.push(@engineer.receive()) }
+
+  rows
+}
+
+// Returns how this ranker's row in RANKERS ends.
+fn Lab.status(edit self, name: Str) -> Text {
+  rows = @rows("RANKERS")
+  row = rows.first_where(line => line.starts_with("{name} ")) else panic("it has no row")
+  row.words().last() else panic("the row is empty")
+}
+
+// Makes this many searches, and returns each one's results in alphabetical order.
+fn Lab.lists(edit self, count: Size) -> List<Text> {
+  List.filled_by(count, _ => sorted_results(@fleet.search(all_answer).reply))
+}
+
+fn sorted_results(reply: Str) -> Text { results_in(reply).words().list().sorted().join(" ") }
+
+fn Lab.search_and_click(edit self, count: Size, clicked: Str) {
+  for _ in 0..count {
+    id = id_in(@fleet.search(all_answer).reply)
+    expect @fleet.site.request("CLICK {id} {clicked}") == "OK"
+  }
+}
+
+fn wait_for_tallies() { wait(quick_window + 2s) }
+
+// ## Pausing
+
+test "a paused ranker gets no searches, and neither retires nor is retired until it's resumed"
+    with scenarios {
+  with_quick_relay(() => {
+    (clicked, counts, winner, loser) =
+      each(("p", "wins=0 losses=60", "prod", "new"), ("n", "wins=60 losses=0", "new", "prod"))
+    var lab = Lab(["prod", "new"])
+    lab.search_and_click(60, clicked)
+    expect lab.send("PAUSE new") == "OK"
+    expect lab.rows("CONTESTS new").is_empty()
+    for _ in 0..10 {
+      made = lab.fleet.search(all_answer)
+      expect results_in(made.reply) == "p q" and not made.jobs.has("new")
+    }
+
+    wait_for_tallies()
+    expect lab.rows("CONTESTS new") == ["prod {counts} ties=0 unclicked=0"]
+    expect lab.rows("RANKERS")
+      == ["new workers=1 timeouts=0 paused", "prod workers=1 timeouts=0 active"]
+
+    expect lab.send("RESUME new") == "OK"
+    wait(2s)
+    expect lab.status(loser) == "retired_by={winner}"
+    for verb in ["PAUSE", "RESUME"] {
+      expect lab.send("{verb} {loser}") == "ERR retired"
+      expect lab.send("{verb} nope") == "ERR unknown"
+    }
+  })
+}
+
+test "a paused ranker finishes its job and may sign in, but isn't asked even as the last one"
+    with scenarios {
+  with_quick_relay(() => {
+    var lab = Lab(["prod", "new"])
+    lab.fleet.site.send("SEARCH 2 shoes")
+    settle()
+    expect lab.send("PAUSE new") == "OK"
+    for (name, results) in [("prod", "p q"), ("new", "n m")] {
+      lab.fleet.answer(name, lab.fleet.poll_job(name) else panic("it wasn't asked"), results)
+    }
+
+    reply = lab.fleet.site.receive()
+    expect sorted_results(reply) == "n p"
+    expect lab.fleet.site.request("CLICK {id_in(reply)} n") == "OK"
+
+    lab.fleet.leave("prod")
+    lab.fleet.join("spare", "new")
+    expect lab.fleet.site.request("SEARCH 2 shoes") == "ERR no_rankers"
+    wait_for_tallies()
+    expect lab.rows("CONTESTS new") == ["prod wins=1 losses=0 ties=0 unclicked=0"]
+    expect lab.rows("RANKERS").has("new workers=2 timeouts=0 paused")
+  })
+}
