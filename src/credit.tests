@@ -70,6 +70,8 @@ test "data in the first layout keeps its tallies, and its open searches credit e
     for (name, contents) in first_layout { write_file("data/{name}", contents) }
     start([])
     expect report("CONTESTS short") == "OK 1\nlong wins=0 losses=1 ties=0 unclicked=0"
+    expect report("RANKERS")
+      == "OK 2\nlong workers=0 timeouts=0 active\nshort workers=0 timeouts=0 active"
 
     var fleet = Fleet(["short", "long"])
     expect fleet.site.request("CLICK {unclicked_id} q") == "OK"

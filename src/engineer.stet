@@ -36,8 +36,9 @@ fn save_command(command: Command) {
 }
 
 fn ranker_rows(saved: State) -> List<Text> {
-  saved.all_rankers()
-    .map(((name, ranker)) => protocol.ranker_row(name, ranker, pool.worker_count(name)))
+  saved.all_rankers().map(((name, ranker)) => {
+    protocol.ranker_row(name, ranker, pool.worker_count(name), saved.baseline == name)
+  })
 }
 
 fn contest_rows(saved: State, name: RankerName) -> List<Text> {

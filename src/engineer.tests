@@ -1,6 +1,8 @@
 // Runs the real main with an engineer who gives commands.
-import server/scenarios { wait }
-import ./clients { engineer_token, id_in, quick_window, results_in, with_quick_relay }
+import server/scenarios { kill, power_loss, start, wait }
+import ./clients {
+  engineer_token, id_in, quick_timeout, quick_window, results_in, with_quick_relay,
+}
 import ./sockets { Client, Fleet, settle }
 
 const all_answer: [(Str, Str?)] = [("prod", "p q"), ("new", "n m"), ("alt", "a b")]
@@ -97,5 +99,99 @@ test "a paused ranker finishes its job and may sign in, but isn't asked even as 
     wait_for_tallies()
     expect lab.rows("CONTESTS new") == ["prod wins=1 losses=0 ties=0 unclicked=0"]
     expect lab.rows("RANKERS").has("new workers=2 timeouts=0 paused")
+  })
+}
+
+// ## The baseline
+
+test "every search goes to the baseline and one rival, until there's no baseline" with scenarios {
+  with_quick_relay(() => {
+    var lab = Lab(["prod", "new", "alt"])
+    expect lab.send("BASELINE nope") == "ERR unknown"
+    for _ in 0..2 { expect lab.send("BASELINE prod") == "OK" }
+    expect lab.send("PAUSE prod") == "ERR baseline"
+    expect lab.send("RESUME prod") == "OK"
+
+    lists = lab.lists(200)
+    expect lists.all(list => list is "n p" | "a p")
+    expect 60 <= lists.count(list => list == "n p") <= 140
+
+    for _ in 0..2 { expect lab.send("NO_BASELINE") == "OK" }
+    expect lab.status("prod") == "active"
+    expect lab.lists(200).has("a n")
+
+    expect lab.fleet.site.request("PAUSE new") == "ERR bad_line"
+    expect lab.status("new") == "active"
+  })
+}
+
+test "the baseline retires a rival that it beats, and then answers alone" with scenarios {
+  with_quick_relay(() => {
+    var lab = Lab(["prod", "new"])
+    expect lab.send("BASELINE prod") == "OK"
+    lab.search_and_click(49, "p")
+    wait_for_tallies()
+    expect lab.status("new") == "retired_by=prod"
+    expect results_in(lab.fleet.search([("prod", "p q")]).reply) == "p q"
+  })
+}
+
+test "the baseline isn't retired, however clearly it loses, until another takes its place"
+    with scenarios {
+  with_quick_relay(() => {
+    var lab = Lab(["prod", "new"])
+    expect lab.send("BASELINE prod") == "OK"
+    lab.search_and_click(49, "n")
+    wait_for_tallies()
+    wait(2s)
+    expect lab.rows("RANKERS").has("prod workers=1 timeouts=0 baseline")
+
+    expect lab.send("BASELINE new") == "OK"
+    wait(2s)
+    expect lab.status("prod") == "retired_by=new"
+    expect lab.fleet.receive("prod") == "ERR retired"
+  })
+}
+
+test "the baseline and a pause survive a crash, and a paused ranker can become the baseline"
+    with scenarios {
+  with_quick_relay(() => {
+    var lab = Lab(["prod", "new", "alt"])
+    for command in ["BASELINE prod", "PAUSE alt"] { expect lab.send(command) == "OK" }
+    if each(true, false) { kill() } else { power_loss() }
+    start([])
+
+    lab = Lab([])
+    expect lab.rows("RANKERS") == [
+      "alt workers=0 timeouts=0 paused",
+      "new workers=0 timeouts=0 active",
+      "prod workers=0 timeouts=0 baseline",
+    ]
+
+    lab = Lab(["prod", "new", "alt"])
+    expect lab.lists(20).all(list => list == "n p")
+    expect lab.send("BASELINE alt") == "OK"
+    expect ["alt", "new", "prod"].map(name => lab.status(name)) == ["baseline", "active", "active"]
+    expect lab.lists(20).all(list => list is "a n" | "a p")
+  })
+}
+
+test "the others meet while the baseline is passed over or away" with scenarios {
+  with_quick_relay(() => {
+    var lab = Lab(["prod", "new", "alt"])
+    expect lab.send("BASELINE prod") == "OK"
+    for at in 0..20 {
+      made = lab.fleet.search([("prod", none), ("new", "n m"), ("alt", "a b")])
+      if at < 3 {
+        expect made.delay >= quick_timeout and results_in(made.reply) is "n m" | "a b"
+      } else {
+        expect made.delay < quick_timeout and sorted_results(made.reply) == "a n"
+      }
+    }
+
+    wait(6s)
+    expect lab.lists(20).all(list => list is "n p" | "a p")
+    lab.fleet.leave("prod")
+    expect lab.lists(20).all(list => list == "a n")
   })
 }

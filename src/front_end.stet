@@ -134,7 +134,7 @@ fn ask_rankers(query: Query, timeout: Duration) -> Answers {
 fn assign(query: Query) -> Ticket {
   saved = database.state()
   active = saved.contenders(pool.connected_rankers())
-  pool.assign(active, query, (name, rival) => saved.tally(name, rival))
+  pool.assign(active, saved.baseline, query, (name, rival) => saved.tally(name, rival))
 }
 
 fn collect(asked: Assignment, timeout: Duration) -> Answer {

@@ -39,9 +39,10 @@ pub proof fn closer_weighs_more(closer: Tally, wider: Tally) {
 
 // Draws any pair, and keeps it with a chance that's in proportion to its weight, so long as one of
 // the two is dependable. If they all are, that takes at most ten draws on average, however many
-// pairs there are.
+// pairs there are. If the baseline is a contender, only its pairs are drawn.
 pub fn choose_rivals(
   contenders: [RankerName],
+  baseline: RankerName?,
   is_dependable: fn(RankerName) -> Bool,
   tally_of: fn(RankerName, RankerName) -> Tally,
 ) -> Rivals {
@@ -54,8 +55,9 @@ pub fn choose_rivals(
     }
   }
 
+  baseline_at = contenders.find_where(name => name == baseline)
   loop {
-    left = Random.below(contenders.size)
+    left = baseline_at else Random.below(contenders.size)
     right = (left + 1 + Random.below(contenders.size - 1)) % contenders.size
     if not is_dependable(contenders[left]) and not is_dependable(contenders[right]) { continue }
     if Random.below(max_weight) < weight(tally_of(contenders[left], contenders[right])) {

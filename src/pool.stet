@@ -87,6 +87,7 @@ fn Worker.meets(self, standard: Standard, now: MonotonicTime) -> Bool {
 fn Pool.choose(
   self,
   active: [RankerName],
+  baseline: RankerName?,
   now: MonotonicTime,
   tally_of: pure fn(RankerName, RankerName) -> Tally,
 ) -> List<Choice> {
@@ -115,8 +116,12 @@ fn Pool.choose(
     [] => []
     [only] => [@next_worker(only, for_one, now)]
     contenders => {
-      rivals =
-        matchmaking.choose_rivals(contenders, ranker => @has_worker(ranker, for_one, now), tally_of)
+      rivals = matchmaking.choose_rivals(
+        contenders,
+        baseline,
+        ranker => @has_worker(ranker, for_one, now),
+        tally_of,
+      )
       for_left = if @has_worker(rivals.right, for_one, now) { for_each } else { for_one }
       left = @next_worker(rivals.left, for_left, now)
       for_right = if @workers.at(left.worker).meets(for_one, now) { for_each } else { for_one }
@@ -163,11 +168,12 @@ pub unique type Ticket { pub readonly assignments: List<Assignment> } cleanup wi
 // their jobs are one change, so the next search's choice sees these jobs.
 pub fn assign(
   active: [RankerName],
+  baseline: RankerName?,
   query: Query,
   tally_of: pure fn(RankerName, RankerName) -> Tally,
 ) -> Ticket {
   assignments = shared_state.change(Workers, (pool, tx) => {
-    choices = pool.choose(active, Clock.monotonic(), tally_of)
+    choices = pool.choose(active, baseline, Clock.monotonic(), tally_of)
     choices.map(choice => pool.give_job(edit tx, choice, query))
   })
 

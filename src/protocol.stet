@@ -49,6 +49,8 @@ pub fn parse_engineer_request(line: [u8]) -> EngineerRequest? {
   match (try line.utf8()).words().list() {
     ["RANKERS"] => :rankers
     ["CONTESTS", name] => :contests(try RankerName.of(name))
+    ["BASELINE", name] => :command(:baseline(try RankerName.of(name)))
+    ["NO_BASELINE"] => :command(:no_baseline)
     ["PAUSE", name] => :command(:pause(try RankerName.of(name)))
     ["RESUME", name] => :command(:resume(try RankerName.of(name)))
     else => none
@@ -75,11 +77,13 @@ pub fn results_line(search_id: Text?, results: [ResultId]) -> Text {
 
 pub fn listing(rows: [Text]) -> Text { "OK {rows.size}\n" + rows.map(row => "{row}\n").join("") }
 
-pub fn ranker_row(name: RankerName, ranker: Ranker, workers: Size) -> Text {
+pub fn ranker_row(name: RankerName, ranker: Ranker, workers: Size, is_baseline: Bool) -> Text {
   status = if ranker.retired_by is some(winner) {
     "retired_by={winner}"
   } else if ranker.is_paused {
     "paused"
+  } else if is_baseline {
+    "baseline"
   } else {
     "active"
   }

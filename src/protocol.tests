@@ -34,8 +34,8 @@ test "a ranking has up to 100 results of up to 256 bytes" {
 
 test "no line makes a parser panic" (rest: List<u8>) {
   for command in [
-    "", "RANKER t ", "SEARCH ", "SEARCH 5 ", "RANKED ", "RANKED 1 ", "CONTESTS ", "PAUSE ",
-    "RESUME ",
+    "", "RANKER t ", "SEARCH ", "SEARCH 5 ", "RANKED ", "RANKED 1 ", "CONTESTS ", "BASELINE ",
+    "PAUSE ", "RESUME ",
   ] {
     line = concat([command, rest])
     _ = (parse_greeting(line), parse_ranked(line))

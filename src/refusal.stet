@@ -11,5 +11,6 @@ pub type Refusal =
   | expired     // The search's click window has closed, or there never was such a search.
   | not_shown   // The clicked result wasn't in that search's list.
   | unknown     // No ranker has ever had that name.
+  | baseline    // The baseline can't be paused.
 
 pub fn Refusal.line(self) -> Text { "ERR {@name}\n" }

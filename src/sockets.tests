@@ -70,6 +70,11 @@ pub fn Fleet.poll_job(edit self, worker: Str) -> Text? {
   id_in(line)
 }
 
+pub fn Fleet.receive(edit self, worker: Str) -> Text {
+  edit client = @workers.get(worker) else panic("it isn't connected")
+  client.receive()
+}
+
 pub fn Fleet.answer(edit self, worker: Str, job: Str, results: Str) {
   edit client = @workers.get(worker) else panic("it isn't connected")
   client.send("RANKED {job} {results}")

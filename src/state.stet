@@ -19,7 +19,7 @@ pub data Ranker {
 }
 
 // What an engineer can change.
-pub type Command = pause(RankerName) | resume(RankerName)
+pub type Command = baseline(RankerName) | no_baseline | pause(RankerName) | resume(RankerName)
 
 pub data Defeat { loser: RankerName, winner: RankerName }
 
@@ -44,6 +44,8 @@ pub type State {
 
   // A key is a ranker and then its rival, so each contest has two rows.
   tallies: store.Table<(RankerName, RankerName), Tally> = store.Table(),
+
+  pub readonly baseline: RankerName? = none,
 }
 
 pub State is store.Tables
@@ -83,6 +85,9 @@ pub State is saved_state.Stored {
       ((name, rival), _, _) => after.tally(name, rival) == after.tally(rival, name).reversed(),
     )
     tx.guard_rule("one ranker's wins are its rival's losses", rivals_agree)
+
+    baseline_is_active = if after.baseline is some(name) { after.is_active(name) } else { true }
+    tx.guard_rule("the baseline is never retired or paused", baseline_is_active)
 
     retirements_are_fair = after.rankers.all_changes(
       before.rankers,
@@ -224,6 +229,7 @@ fn State.update_ranker(edit self, name: RankerName, make_edit: fn(edit Ranker)) 
 
 pub fn State.all_rankers(self) -> List<(RankerName, Ranker)> { @rankers.all().to_list() }
 
+// The baseline counts as active.
 fn State.is_active(self, name: RankerName) -> Bool {
   claim result == (@rankers.row(name)?.retired_by is none and @rankers.row(name)?.is_paused != true)
 
@@ -235,14 +241,22 @@ fn State.is_active(self, name: RankerName) -> Bool {
 
 pub fn State.apply(edit self, command: Command) {
   match command {
+    :baseline(name) => @set_baseline(name)
+    :no_baseline => @baseline = none
     :pause(name) => @set_paused(name, true)
     :resume(name) => @set_paused(name, false)
   }
 }
 
+fn State.set_baseline(edit self, name: RankerName) {
+  @set_paused(name, false)
+  @baseline = name
+}
+
 fn State.set_paused(edit self, name: RankerName, is_paused: Bool) {
   ranker = @rankers.get(name) else fail Refusal.unknown
   if ranker.retired_by is not none { fail Refusal.retired }
+  if is_paused and @baseline == name { fail Refusal.baseline }
   @rankers.put(name, Ranker { ..ranker, is_paused })
 }
 
@@ -362,7 +376,9 @@ fn State.next_loser_to(self, winner: RankerName) -> RankerName? {
 
   for row in @tallies.all().under(winner) {
     (_, loser) = row.key()
-    if row.value().reversed().is_clearly_losing() and @is_active(loser) { return loser }
+    if row.value().reversed().is_clearly_losing() and @is_active(loser) and @baseline != loser {
+      return loser
+    }
   }
 
   none
@@ -394,9 +410,10 @@ spec fn State.is_defeat(
   answering.has(winner) and @is_active(winner) and @is_beaten(loser, winner)
 }
 
-// Whether `loser` is still active, and clearly losing to `winner`.
+// Whether `loser` is still active, isn't the baseline, and is clearly losing to `winner`.
 spec fn State.is_beaten(self, loser: RankerName, winner: RankerName) -> Bool {
   @is_active(loser)
+    and @baseline != loser
     and @tallies.row((winner, loser)) is some(tally)
     and tally.reversed().is_clearly_losing()
 }

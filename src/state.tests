@@ -166,3 +166,15 @@ test "a ranker can't change teams, return, or be retired without a clear loss to
   expect not is_allowed(saved => saved.rankers.put("c", Ranker { team: "red", retired_by: "a" }))
   expect not is_allowed(saved => saved.rankers.put("c", Ranker { team: "red", retired_by: "b" }))
 }
+
+test "the baseline can't be paused or retired" {
+  expect is_allowed(saved => { saved.baseline = "a" })
+  expect not is_allowed(saved => { saved.baseline = "b" })
+  expect not is_allowed(saved => {
+    saved.baseline = "a"
+    saved.rankers.put(
+      "a",
+      each(Ranker { team: "red", retired_by: "c" }, Ranker { team: "red", is_paused: true }),
+    )
+  })
+}
