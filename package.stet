@@ -13,6 +13,7 @@ limits src/main.stet
   only src/state may use src/search.Search.outcome
   only src/state may use src/search.Search.keeps
   only src/engineer may use src/protocol.contest_row
+  only src/engineer may use src/protocol.standing_row
 
   // The referee is proved to pass the rankers that are answering.
   only src/referee may use src/state.State.retire_next

@@ -21,6 +21,7 @@ fn respond(request: EngineerRequest) -> Text {
   match request {
     :rankers => protocol.listing(ranker_rows(database.state()))
     :contests(name) => protocol.listing(contest_rows(database.state(), name))
+    :standings => protocol.listing(standing_rows(database.state()))
     :command(command) => {
       save_command(command)
       "OK\n"
@@ -43,4 +44,11 @@ fn ranker_rows(saved: State) -> List<Text> {
 
 fn contest_rows(saved: State, name: RankerName) -> List<Text> {
   saved.rivals_of(name).map(rival => protocol.contest_row(rival, saved.tally(name, rival)))
+}
+
+fn standing_rows(saved: State) -> List<Text> {
+  baseline = saved.baseline else fail Refusal.no_baseline
+  saved.all_rankers().filter_map(((name, _)) => {
+    if name == baseline { none } else { protocol.standing_row(name, saved.tally(name, baseline)) }
+  })
 }

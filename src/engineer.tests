@@ -107,6 +107,7 @@ test "a paused ranker finishes its job and may sign in, but isn't asked even as 
 test "every search goes to the baseline and one rival, until there's no baseline" with scenarios {
   with_quick_relay(() => {
     var lab = Lab(["prod", "new", "alt"])
+    expect lab.send("STANDINGS") == "ERR no_baseline"
     expect lab.send("BASELINE nope") == "ERR unknown"
     for _ in 0..2 { expect lab.send("BASELINE prod") == "OK" }
     expect lab.send("PAUSE prod") == "ERR baseline"
@@ -115,6 +116,8 @@ test "every search goes to the baseline and one rival, until there's no baseline
     lists = lab.lists(200)
     expect lists.all(list => list is "n p" | "a p")
     expect 60 <= lists.count(list => list == "n p") <= 140
+    expect lab.rows("STANDINGS")
+      == ["alt wins=0 losses=0 verdict=undecided", "new wins=0 losses=0 verdict=undecided"]
 
     for _ in 0..2 { expect lab.send("NO_BASELINE") == "OK" }
     expect lab.status("prod") == "active"
@@ -141,8 +144,12 @@ test "the baseline isn't retired, however clearly it loses, until another takes 
   with_quick_relay(() => {
     var lab = Lab(["prod", "new"])
     expect lab.send("BASELINE prod") == "OK"
-    lab.search_and_click(49, "n")
+    lab.search_and_click(48, "n")
     wait_for_tallies()
+    expect lab.rows("STANDINGS") == ["new wins=48 losses=0 verdict=undecided"]
+    lab.search_and_click(1, "n")
+    wait_for_tallies()
+    expect lab.rows("STANDINGS") == ["new wins=49 losses=0 verdict=better"]
     wait(2s)
     expect lab.rows("RANKERS").has("prod workers=1 timeouts=0 baseline")
 
@@ -150,6 +157,7 @@ test "the baseline isn't retired, however clearly it loses, until another takes 
     wait(2s)
     expect lab.status("prod") == "retired_by=new"
     expect lab.fleet.receive("prod") == "ERR retired"
+    expect lab.rows("STANDINGS") == ["prod wins=0 losses=49 verdict=worse"]
   })
 }
 
@@ -193,5 +201,23 @@ test "the others meet while the baseline is passed over or away" with scenarios 
     expect lab.lists(20).all(list => list is "n p" | "a p")
     lab.fleet.leave("prod")
     expect lab.lists(20).all(list => list == "a n")
+  })
+}
+
+test "the standings have paused rankers, and searches from before the baseline was named"
+    with scenarios {
+  with_quick_relay(() => {
+    var lab = Lab(["prod", "new"])
+    lab.search_and_click(3, "n")
+    lab.search_and_click(1, "p")
+    lab.fleet.join("alt", "alt")
+    wait_for_tallies()
+
+    for command in ["PAUSE new", "BASELINE prod"] { expect lab.send(command) == "OK" }
+    expect lab.rows("STANDINGS")
+      == ["alt wins=0 losses=0 verdict=undecided", "new wins=3 losses=1 verdict=undecided"]
+    expect lab.send("BASELINE alt") == "OK"
+    expect lab.rows("STANDINGS")
+      == ["new wins=0 losses=0 verdict=undecided", "prod wins=0 losses=0 verdict=undecided"]
   })
 }

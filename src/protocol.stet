@@ -15,7 +15,7 @@ pub type Greeting =
   | engineer(token: Text)
 
 pub type FrontEndRequest = search(Query) | click(search_id: Text, id: ResultId)
-pub type EngineerRequest = rankers | contests(RankerName) | command(Command)
+pub type EngineerRequest = rankers | contests(RankerName) | standings | command(Command)
 
 pub data Ranked { job: JobId, ranking: Ranking }
 
@@ -49,6 +49,7 @@ pub fn parse_engineer_request(line: [u8]) -> EngineerRequest? {
   match (try line.utf8()).words().list() {
     ["RANKERS"] => :rankers
     ["CONTESTS", name] => :contests(try RankerName.of(name))
+    ["STANDINGS"] => :standings
     ["BASELINE", name] => :command(:baseline(try RankerName.of(name)))
     ["NO_BASELINE"] => :command(:no_baseline)
     ["PAUSE", name] => :command(:pause(try RankerName.of(name)))
@@ -93,4 +94,8 @@ pub fn ranker_row(name: RankerName, ranker: Ranker, workers: Size, is_baseline: 
 
 pub fn contest_row(rival: RankerName, tally: Tally) -> Text {
   "{rival} wins={tally.wins} losses={tally.losses} ties={tally.ties} unclicked={tally.unclicked}"
+}
+
+pub fn standing_row(name: RankerName, tally: Tally) -> Text {
+  "{name} wins={tally.wins} losses={tally.losses} verdict={tally.standing().name}"
 }

@@ -68,3 +68,18 @@ pub proof fn only_decided_searches_retire(one: Tally, another: Tally) {
 
   claim one.is_clearly_losing() == another.is_clearly_losing()
 }
+
+// How a ranker compares with its rival.
+pub type Standing = better | worse | undecided
+
+pub fn Tally.standing(self) -> Standing {
+  claim (result is :better) == @reversed().is_clearly_losing()
+  claim (result is :worse) == @is_clearly_losing()
+
+  // Nobody is told to ship a ranker that isn't well ahead, or to drop one that isn't well behind.
+  claim if result is :better { @wins >= @losses + 40 }
+  claim if result is :worse { @losses >= @wins + 40 }
+
+  if @reversed().is_clearly_losing() { return :better }
+  if @is_clearly_losing() { :worse } else { :undecided }
+}
