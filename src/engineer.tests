@@ -3,7 +3,7 @@ import server/scenarios { kill, power_loss, start, wait }
 import ./clients {
   engineer_token, id_in, quick_timeout, quick_window, results_in, with_quick_relay,
 }
-import ./sockets { Client, Fleet, settle }
+import ./sockets { Client, Fleet, front_ends, settle }
 
 const all_answer: [(Str, Str?)] = [("prod", "p q"), ("new", "n m"), ("alt", "a b")]
 
@@ -139,7 +139,7 @@ test "the baseline retires a rival that it beats, and then answers alone" with s
   })
 }
 
-test "the baseline isn't retired, however clearly it loses, until another takes its place"
+test "a beaten baseline is retired only once it's replaced, and a rollback brings it back"
     with scenarios {
   with_quick_relay(() => {
     var lab = Lab(["prod", "new"])
@@ -158,6 +158,37 @@ test "the baseline isn't retired, however clearly it loses, until another takes 
     expect lab.status("prod") == "retired_by=new"
     expect lab.fleet.receive("prod") == "ERR retired"
     expect lab.rows("STANDINGS") == ["prod wins=0 losses=49 verdict=worse"]
+
+    lab.fleet.leave("new")
+    expect lab.fleet.site.request("SEARCH 2 shoes") == "ERR no_rankers"
+    expect lab.send("RESUME prod") == "ERR retired"
+    expect lab.send("BASELINE prod") == "OK"
+    lab.fleet.join("prod", "prod")
+    expect results_in(lab.fleet.search(all_answer).reply) == "p q"
+    expect lab.rows("CONTESTS prod") == ["new wins=0 losses=49 ties=0 unclicked=0"]
+  })
+}
+
+test "a worker that's rolled back before it could be told that it was retired goes on working"
+    with scenarios {
+  with_quick_relay(() => {
+    var lab = Lab(["prod", "new"]), sites = front_ends(20)
+    lab.search_and_click(49, "n")
+
+    // These fill the socket of "prod", which doesn't read them yet.
+    for edit site in sites {
+      site.send("SEARCH 2 {"q".repeat(4_096)}")
+      wait(5ms)
+      while lab.fleet.poll_job("new") is some(job) { lab.fleet.answer("new", job, "n m") }
+    }
+
+    wait_for_tallies()
+    expect lab.rows("RANKERS").has("prod workers=1 timeouts=20 retired_by=new")
+    expect lab.send("BASELINE prod") == "OK"
+
+    while lab.fleet.poll_job("prod") is not none { settle() }
+    wait(5s)
+    expect lab.lists(5).all(list => list == "n p")
   })
 }
 

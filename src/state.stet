@@ -95,11 +95,12 @@ pub State is saved_state.Stored {
         (none, some(winner)) => after.tally(name, winner).is_clearly_losing()
           and before.is_active(name)
           and after.is_active(winner)
+        (some(_), none) => after.baseline == name
         (was, now) => was == now
       },
     )
     tx.guard_rule(
-      "only a clear loss to an active rival retires a ranker, for good",
+      "only a clear loss to an active rival retires a ranker, until it becomes the baseline",
       retirements_are_fair,
     )
 
@@ -248,8 +249,10 @@ pub fn State.apply(edit self, command: Command) {
   }
 }
 
+// This is also the rollback, since it brings back a ranker that's paused or retired.
 fn State.set_baseline(edit self, name: RankerName) {
-  @set_paused(name, false)
+  ranker = @rankers.get(name) else fail Refusal.unknown
+  @rankers.put(name, Ranker { ..ranker, retired_by: none, is_paused: false })
   @baseline = name
 }
 

@@ -167,6 +167,14 @@ test "a ranker can't change teams, return, or be retired without a clear loss to
   expect not is_allowed(saved => saved.rankers.put("c", Ranker { team: "red", retired_by: "b" }))
 }
 
+test "a retired ranker returns only by becoming the baseline itself" {
+  expect is_allowed(saved => saved.apply(:baseline("b")))
+  expect not is_allowed(saved => {
+    saved.baseline = "a"
+    saved.rankers.put("b", Ranker { team: "red" })
+  })
+}
+
 test "the baseline can't be paused or retired" {
   expect is_allowed(saved => { saved.baseline = "a" })
   expect not is_allowed(saved => { saved.baseline = "b" })

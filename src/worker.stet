@@ -23,7 +23,6 @@ pub fn serve(edit connection: listener.Connection, name: RankerName, team: Str) 
   // Each has its own task, so that an answer never waits for the worker to read more jobs.
   socket = connection.socket
   tasks.all(() => take_answers(edit connection, seat), () => send_jobs(socket, seat))
-  fail Refusal.retired
 }
 
 // A retired ranker's workers finish the jobs that they have.
@@ -31,9 +30,11 @@ fn is_dismissed(seat: Seat) -> Bool {
   not seat.owes_answer() and database.state().is_retired(seat.ranker)
 }
 
+// Only this task dismisses the worker. If each decided for itself, a rollback could come between
+// them, and leave the worker connected with just one.
 fn send_jobs(socket: net.Conn, seat: Seat) {
   while seat.news().wait_until(forever, () => seat.has_unsent_job() or is_dismissed(seat)) {
-    (job, query) = seat.take_unsent_job() else return
+    (job, query) = seat.take_unsent_job() else fail Refusal.retired
     line = "RANK {Int(job)} {query.limit} {query.text}\n"
     match tasks.idle_write_timeout(write_timeout, () => Net.write(socket, line)) {
       :sent => {}
@@ -44,7 +45,7 @@ fn send_jobs(socket: net.Conn, seat: Seat) {
 }
 
 fn take_answers(edit connection: listener.Connection, seat: Seat) {
-  while not is_dismissed(seat) {
+  loop {
     line =
       take_buffered_line(edit connection) else read_until_news(edit connection, seat) else continue
     ranked = protocol.parse_ranked(line) else fail Refusal.bad_line
@@ -67,9 +68,5 @@ fn read_until_news(edit connection: listener.Connection, seat: Seat) -> List<u8>
   was_busy = seat.owes_answer()
   if not was_busy { connection.mark_idle() }
 
-  connection.read_line_or(
-    protocol.max_line_size,
-    seat.news(),
-    () => seat.owes_answer() != was_busy or is_dismissed(seat),
-  )
+  connection.read_line_or(protocol.max_line_size, seat.news(), () => seat.owes_answer() != was_busy)
 }
