@@ -46,6 +46,9 @@
 - While nothing can be saved, a ranker whose name is known can still sign in, but a new one can't,
   and timeouts go uncounted. A full disk doesn't stop tallies, retirements or engineers' commands
   while the store's own reserve lasts.
+- A command with nothing to change gets `OK` even while nothing can be saved. The exception is when a
+  command that would undo it is being saved, or its save has failed since the relay started. That
+  one may be on the disk, so this one needs a save too.
 - A name belongs to the team that first used it, and each team may use 10,000.
 - Tallies are never reset, even by a rollback, so a changed ranker needs a new name.
 - A retired ranker's worker that's still finishing its jobs at a rollback stays connected.

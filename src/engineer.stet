@@ -1,9 +1,10 @@
 // Shows an engineer how the rankers are doing, and takes their commands.
 import server/listener
+import ./commands { Command, Unconfirmed }
 import ./pool
 import ./protocol { EngineerRequest }
 import ./refusal { Refusal }
-import ./state { Command, database, State }
+import ./state { database, State }
 import ./terms { RankerName }
 
 pub fn serve(edit connection: listener.Connection) {
@@ -30,10 +31,16 @@ fn respond(request: EngineerRequest) -> Text {
 }
 
 fn save_command(command: Command) {
+  // A command with nothing to change doesn't need the disk, which may be failing.
+  if database.state().is_in_effect(command) and not Unconfirmed.may_undo(command) { return }
+
+  Unconfirmed.add(command)
   state.save((saved, tx) => {
     tx.allow_when_full()  // Searches go on without room, so a broken ranker would too.
     saved.apply(command)
   })
+
+  Unconfirmed.remove(command)
 }
 
 fn ranker_rows(saved: State) -> List<Text> {

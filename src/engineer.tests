@@ -1,8 +1,12 @@
 // Runs the real main with an engineer who gives commands.
-import server/scenarios { kill, power_loss, start, wait }
+import system { FakeDisk }
+import tasks
+import server/saved_state
+import server/scenarios { DiskFault, kill, power_loss, set_disk_fault, start, wait }
 import ./clients {
   engineer_token, id_in, quick_timeout, quick_window, results_in, with_quick_relay,
 }
+import ./commands { Saves }
 import ./sockets { Client, Fleet, front_ends, settle }
 
 const all_answer: [(Str, Str?)] = [("prod", "p q"), ("new", "n m"), ("alt", "a b")]
@@ -251,4 +255,98 @@ test "the standings have paused rankers, and searches from before the baseline w
     expect lab.rows("STANDINGS")
       == ["new wins=0 losses=0 verdict=undecided", "prod wins=0 losses=0 verdict=undecided"]
   })
+}
+
+// ## Trouble with the disk
+
+test "while saves fail, a change gets try_later, and any other command its usual reply"
+    with scenarios {
+  with_quick_relay(() => {
+    var lab = Lab(["prod", "new", "alt"])
+    for command in ["BASELINE alt", "BASELINE prod", "PAUSE alt"] {
+      expect lab.send(command) == "OK"
+    }
+
+    set_disk_fault(each(DiskFault.full, DiskFault.error))
+    expect lab.send("PAUSE new") == "ERR try_later"
+    for command in ["BASELINE prod", "RESUME prod", "PAUSE alt"] {
+      expect lab.send(command) == "OK"
+    }
+
+    expect lab.send("PAUSE prod") == "ERR baseline"
+    expect lab.send("BASELINE nope") == "ERR unknown"
+
+    set_disk_fault(:ok)
+    wait(1m)
+    expect lab.send("PAUSE new") == "OK"
+    expect lab.lists(1) == ["p q"]
+  })
+}
+
+// Each has a command, one that undoes it, and the status that the first gives "new".
+const undoings: [(Str, Str, Str)] = [
+  ("PAUSE new", "RESUME new", "paused"),
+  ("PAUSE new", "BASELINE new", "paused"),
+  ("RESUME new", "PAUSE new", "active"),
+  ("BASELINE new", "BASELINE prod", "baseline"),
+  ("BASELINE new", "NO_BASELINE", "baseline"),
+  ("NO_BASELINE", "BASELINE new", "active"),
+]
+
+fn status_after_crash(name: Str) -> Text {
+  kill()
+  start([])
+  var lab = Lab([])
+  lab.status(name)
+}
+
+test "a command has to be saved again if one that undoes it may have been" with scenarios {
+  with_quick_relay(() => {
+    (wanted, undoing, status) = each(undoings)
+    var lab = Lab(["prod", "new"])
+    expect lab.send(wanted) == "OK"
+
+    set_disk_fault(:error)
+    for command in [undoing, wanted] { expect lab.send(command) == "ERR try_later" }
+    set_disk_fault(:ok)
+    wait(1m)
+    expect lab.send(wanted) == "OK" and status_after_crash("new") == status
+  })
+}
+
+test "a command waits its turn if one that undoes it is being saved" with scenarios {
+  with_quick_relay(() => {
+    (wanted, undoing, status) = each(undoings)
+    var lab = Lab(["prod", "new"]), colleague = Client("ENGINEER {engineer_token}")
+    expect lab.send(wanted) == "OK"
+
+    set_disk_fault(:slow(1s))
+    colleague.send(undoing)
+    settle()
+    reply = lab.send(wanted)
+    expect colleague.receive() == "OK"
+    set_disk_fault(:ok)
+    pauses_baseline = wanted == "PAUSE new" and undoing == "BASELINE new"
+    expect (reply, status_after_crash("new"))
+      == if pauses_baseline { ("ERR baseline", "baseline") } else { ("OK", status) }
+  })
+}
+
+// A scene's full disk refuses every write. On this one, the store can still use the room that it
+// has set aside.
+test "commands are saved even while the disk is full"
+    with Fs, Disk, FileInfo, FileControl = FakeDisk.new() {
+  with saved_state.Store = database.open_in("data"), Unconfirmed = Saves() {
+    database.upkeep().run(() => {
+      for name in ["prod", "new"] { state.save((saved, _) => saved.enroll(name, "red")) }
+      Disk.free_bytes = 0
+      expect state.save((saved, _) => saved.enroll("alt", "red")) fails :try_later
+
+      for command in [Command.baseline("prod"), :pause("new"), :resume("new"), :no_baseline] {
+        expect not database.state().is_in_effect(command)
+        save_command(command)
+        expect database.state().is_in_effect(command)
+      }
+    })
+  }
 }

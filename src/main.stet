@@ -9,6 +9,7 @@ import tasks
 import server/listener
 import server/saved_state
 import ./access { Tokens }
+import ./commands { Saves, Unconfirmed }
 import ./front_end { Timing }
 import ./pool { Workers }
 import ./referee
@@ -45,7 +46,7 @@ fn main() {
   options = cli.read<Options>("relay")
   tokens = access.read_tokens()
   folder: Path = options.data?.path() else "data"
-  with saved_state.Store = database.open_in(folder), Workers = pool.new() {
+  with saved_state.Store = database.open_in(folder), Workers = pool.new(), Unconfirmed = Saves() {
     database.upkeep().run(() => serve(options, tokens))
   }
 }

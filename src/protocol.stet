@@ -1,7 +1,8 @@
 // The lines of the protocol, which README.md describes. Each parser returns none for a malformed
 // line.
+import ./commands { Command }
 import ./pool { JobId }
-import ./state { Command, Ranker }
+import ./state { Ranker }
 import ./tally { Tally }
 import ./terms { Limit, Query, QueryText, RankerName, Ranking, ResultId }
 

@@ -3,6 +3,7 @@ import error
 import server/rules
 import server/saved_state
 import server/store
+import ./commands { Command }
 import ./draft { Side }
 import ./refusal { Refusal }
 import ./search { Outcome, Search, Verdict }
@@ -17,9 +18,6 @@ pub data Ranker {
   timeouts: Size = 0,  // How many searches it failed to answer in time.
   is_paused: Bool = false,
 }
-
-// What an engineer can change.
-pub type Command = baseline(RankerName) | no_baseline | pause(RankerName) | resume(RankerName)
 
 pub data Defeat { loser: RankerName, winner: RankerName }
 
@@ -225,7 +223,7 @@ pub fn State.record_timeouts(edit self, names: [RankerName]) {
 }
 
 fn State.update_ranker(edit self, name: RankerName, make_edit: fn(edit Ranker)) {
-  if not @rankers.update(name, make_edit) { panic("a ranker enrolls before it's given a search") }
+  if not @rankers.update(name, make_edit) { panic("only an enrolled ranker is updated") }
 }
 
 pub fn State.all_rankers(self) -> List<(RankerName, Ranker)> { @rankers.all().to_list() }
@@ -240,27 +238,36 @@ fn State.is_active(self, name: RankerName) -> Bool {
 
 // ## Engineers' commands
 
-pub fn State.apply(edit self, command: Command) {
+// Returns whether the command has nothing to change, and fails if it isn't allowed.
+pub fn State.is_in_effect(self, command: Command) -> Bool {
   match command {
-    :baseline(name) => @set_baseline(name)
-    :no_baseline => @baseline = none
-    :pause(name) => @set_paused(name, true)
-    :resume(name) => @set_paused(name, false)
+    :baseline(name) => if @rankers.has(name) { @baseline == name } else { fail Refusal.unknown }
+    :no_baseline => @baseline is none
+    :pause(name) if @baseline == name => fail Refusal.baseline
+    :pause(name) | :resume(name) => {
+      ranker = @rankers.get(name) else fail Refusal.unknown
+      if ranker.retired_by is not none { fail Refusal.retired }
+      ranker.is_paused == (command is :pause(_))
+    }
   }
 }
 
-// This is also the rollback, since it brings back a ranker that's paused or retired.
-fn State.set_baseline(edit self, name: RankerName) {
-  ranker = @rankers.get(name) else fail Refusal.unknown
-  @rankers.put(name, Ranker { ..ranker, retired_by: none, is_paused: false })
-  @baseline = name
-}
+pub fn State.apply(edit self, command: Command) {
+  if @is_in_effect(command) { return }
+  match command {
+    :baseline(name) => {
+      // This is also the rollback.
+      @update_ranker(name, ranker => {
+        ranker.retired_by = none
+        ranker.is_paused = false
+      })
 
-fn State.set_paused(edit self, name: RankerName, is_paused: Bool) {
-  ranker = @rankers.get(name) else fail Refusal.unknown
-  if ranker.retired_by is not none { fail Refusal.retired }
-  if is_paused and @baseline == name { fail Refusal.baseline }
-  @rankers.put(name, Ranker { ..ranker, is_paused })
+      @baseline = name
+    }
+    :no_baseline => @baseline = none
+    :pause(name) => @update_ranker(name, ranker => { ranker.is_paused = true })
+    :resume(name) => @update_ranker(name, ranker => { ranker.is_paused = false })
+  }
 }
 
 // ## Searches
