@@ -4,7 +4,8 @@ import tasks
 import server/saved_state
 import server/scenarios { DiskFault, kill, power_loss, set_disk_fault, start, wait }
 import ./clients {
-  engineer_token, id_in, quick_timeout, quick_window, results_in, with_quick_relay,
+  connect, report, send, engineer_token, id_in, quick_timeout, quick_window, results_in,
+  with_quick_relay,
 }
 import ./commands { Saves }
 import ./sockets { Client, Fleet, front_ends, settle }
@@ -329,6 +330,22 @@ test "a command waits its turn if one that undoes it is being saved" with scenar
     pauses_baseline = wanted == "PAUSE new" and undoing == "BASELINE new"
     expect (reply, status_after_crash("new"))
       == if pauses_baseline { ("ERR baseline", "baseline") } else { ("OK", status) }
+  })
+}
+
+test "whatever fails, a pause and a baseline that race lose nothing that was confirmed"
+    with scenarios {
+  with_quick_relay(() => {
+    connect(["new"])
+    verbs = ["PAUSE", "BASELINE"]
+    for verb in verbs { expect send(verb, "ENGINEER {engineer_token}") == "OK" }
+
+    replies = simulate(() => tasks.map(verbs, verb => send(verb, "{verb} new")))
+    power_loss()
+    start([])
+    status = report("RANKERS").words().last() else panic("the listing is empty")
+    if replies[0] == "OK" { expect status is "paused" | "baseline" }
+    if replies[1] == "OK" { expect status == "baseline" }
   })
 }
 

@@ -17,7 +17,21 @@ type Position = Int where 0 <= it < 4
 type Clicks = List<Position> where it.size <= 4
 type Age = Int where 0 <= it < 3  // How many searches have been made since.
 
-type Action = search(late: Ranker?, clicks: Clicks) | click(Age, Position) | close_windows | crash
+// Only one ranker is ever paused, so every search has two to ask.
+table Command   | line: Str {
+  make_baseline | "BASELINE ash"
+  move_baseline | "BASELINE elm"
+  no_baseline   | "NO_BASELINE"
+  pause         | "PAUSE oak"
+  resume        | "RESUME oak"
+}
+
+type Action =
+  | search(late: Ranker?, clicks: Clicks)
+  | click(Age, Position)
+  | command(Command)
+  | close_windows
+  | crash
 
 // These few take less time than a click window, so only `:close_windows` closes one.
 type Actions = List<Action> where it.size <= 12
@@ -111,6 +125,7 @@ fn check_experiment(actions: [Action]) {
           model.push(search)
         }
         :click(age, position) => if age < model.size { model[model.size - 1 - age].click(position) }
+        :command(command) => { expect report(command.line) == "OK" }
         :close_windows => close_windows(edit model)
         :crash => {
           power_loss()
@@ -145,6 +160,15 @@ test "they agree when every pair has searches in one batch, across crashes" {
       :close_windows,
       :click(1, 0),
     ])
+  }
+
+  check_experiment(actions)
+}
+
+test "they agree when a command comes between a search's clicks" {
+  var actions = List<Action>()
+  for command in Command.all {
+    actions.extend([:search(none, [0]), :command(command), :click(0, 2)])
   }
 
   check_experiment(actions)

@@ -1,6 +1,8 @@
 // Runs the real main with workers that hang.
 import server/scenarios { kill, start, wait }
-import ./clients { front_token, quick_timeout, report, results_in, with_quick_relay, with_relay }
+import ./clients {
+  engineer_token, front_token, quick_timeout, report, results_in, with_quick_relay, with_relay,
+}
 import ./sockets { Client, Fleet, front_ends, settle }
 
 with scenarios
@@ -115,7 +117,7 @@ test "a stall ends with its connection, and isn't saved" {
   })
 }
 
-// ## Any mix of hanging, recovering and leaving, beside a plain model
+// ## Any mix of hanging, recovering, leaving and commands, beside a plain model
 
 table Worker | ranker: Str {
   ash_1      | "ash"
@@ -132,9 +134,13 @@ const ticks_to_timeout = 2
 const ticks_to_trial = 5
 
 type Event = hang(Worker) | recover(Worker) | answer_last(Worker) | leave(Worker) | rejoin(Worker)
+
+// These are for the worker's ranker.
+type Command = baseline(Worker) | no_baseline | pause(Worker) | resume(Worker)
+
 type Burst = Int where 0 <= it <= 10
 type Ticks = Int where 1 <= it <= 5
-data Round { event: Event, searches: Burst, ticks: Ticks }
+data Round { event: Event, command: Command?, searches: Burst, ticks: Ticks }
 type Rounds = List<Round> where it.size <= 12
 
 data HeldJob { id: Text, given_at: Int }
@@ -149,6 +155,9 @@ fn ModelWorker.is_stalled(self) -> Bool { @missed.size >= 3 }
 
 type Model {
   fleet: Fleet,
+  engineer: Client,
+  baseline: Text? = none,
+  paused: Set<Text> = Set(),
   sites: List<Client> = [],  // Each search has its own, so that searches overlap.
   hung: Set<Worker>,
   connected: List<ModelWorker> = [],  // The one that has waited longest for a job is first.
@@ -156,18 +165,25 @@ type Model {
   now: Int = 0,
 }
 
+fn Model.active(self) -> List<ModelWorker> {
+  @connected.filter(one => not @paused.has(one.worker.ranker))
+}
+
 fn Model.is_passed_over(self, one: ModelWorker) -> Bool {
   one.is_stalled()
     and (not one.held.is_empty() or one.missed.any(job => @now < job.given_at + ticks_to_trial))
-    and not @connected.all(other => other.is_stalled())
+    and not @active().all(other => other.is_stalled())
 }
 
 fn Model.check_choice(self, asked: [ModelWorker]) {
-  available = @connected.filter(one => not @is_passed_over(one))
+  available = @active().filter(one => not @is_passed_over(one))
   rankers = Set.of(available.map(one => copy one.worker.ranker))
   expect asked.size == min(rankers.size, 2)
   expect Set.of(asked.map(one => copy one.worker.ranker)).size == asked.size
-  expect asked.all(one => one.is_stalled()) == @connected.all(one => one.is_stalled())
+  expect asked.all(one => one.is_stalled()) == @active().all(one => one.is_stalled())
+  if @baseline is some(name) {
+    expect asked.any(one => one.worker.ranker == name) == rankers.has(name)
+  }
 
   // A stalled worker loses its turn only if the search would otherwise have no unstalled one.
   for one in asked {
@@ -182,7 +198,7 @@ fn Model.search(edit self) {
   var site = Client("FRONTEND {front_token}")
   site.send("SEARCH 2 shoes")
   settle()
-  expect site.poll() == if @connected.is_empty() { "ERR no_rankers" } else { none }
+  expect site.poll() == if @active().is_empty() { "ERR no_rankers" } else { none }
   @sites.push(site)
 
   var jobs = List<(ModelWorker, Text)>()
@@ -235,6 +251,33 @@ fn Model.apply(edit self, event: Event) {
   settle()
 }
 
+fn Model.give(edit self, command: Command) {
+  match command {
+    :baseline(worker) => {
+      expect @engineer.request("BASELINE {worker.ranker}") == "OK"
+      @baseline = worker.ranker
+      @paused.swap_remove(worker.ranker)
+    }
+    :no_baseline => {
+      expect @engineer.request("NO_BASELINE") == "OK"
+      @baseline = none
+    }
+    :pause(worker) => {
+      reply = @engineer.request("PAUSE {worker.ranker}")
+      expect reply == if @baseline == worker.ranker { "ERR baseline" } else { "OK" }
+      if reply == "OK" { @paused.add(worker.ranker) }
+    }
+    :resume(worker) => {
+      expect @engineer.request("RESUME {worker.ranker}") == "OK"
+      @paused.swap_remove(worker.ranker)
+    }
+  }
+}
+
+fn Model.status(self, name: Str) -> Str {
+  if @baseline == name { "baseline" } else if @paused.has(name) { "paused" } else { "active" }
+}
+
 fn Model.pass_time(edit self, ticks: Int) {
   @now += ticks
   for edit one in @connected {
@@ -247,12 +290,18 @@ fn Model.pass_time(edit self, ticks: Int) {
 
 fn check_rounds(hung: [Worker], rounds: [Round]) {
   with_relay(() => {
-    var model = Model { fleet: Fleet([]), hung: Set.of(hung) }
+    var model = Model {
+      fleet: Fleet([]),
+      engineer: Client("ENGINEER {engineer_token}"),
+      hung: Set.of(hung),
+    }
+
     for worker in Worker.all { model.apply(:rejoin(worker)) }
 
     began = Clock.monotonic()
     for round in rounds {
       model.apply(round.event)
+      if round.command is some(command) { model.give(command) }
       for _ in 0..round.searches { model.search() }
       expect Clock.monotonic() < began + tick * model.now + 490ms
       model.pass_time(round.ticks)
@@ -264,14 +313,16 @@ fn check_rounds(hung: [Worker], rounds: [Round]) {
     rows = ["ash", "elm", "oak"].map(name => {
       workers = model.connected.count(one => one.worker.ranker == name)
       timeouts = model.timeouts.count(worker => worker.ranker == name)
-      "\n{name} workers={workers} timeouts={timeouts} active"
+      "\n{name} workers={workers} timeouts={timeouts} {model.status(name)}"
     })
 
     expect report("RANKERS") == "OK 3" + rows.join("")
   })
 }
 
-fn busy_round(event: Event, ticks: Ticks = 2) -> Round { Round { event, searches: 10, ticks } }
+fn busy_round(event: Event, ticks: Ticks = 2) -> Round {
+  Round { event, command: none, searches: 10, ticks }
+}
 
 test "however workers hang, each search goes to those that the model allows" (
   hung: [Bool; 5],
@@ -284,8 +335,9 @@ test "however workers hang, each search goes to those that the model allows" (
 
 test "it does for every set of hung workers, as they stall, are tried again and lose their rivals" {
   hung = Worker.all.filter(_ => each(false, true))
+  command: Command? = if each(false, true) { :baseline(:elm_1) } else { none }
   check_rounds(hung, [
-    busy_round(:answer_last(:oak_1)),
+    Round { ..busy_round(:answer_last(:oak_1)), command },
     busy_round(:answer_last(:oak_1), 5),
     busy_round(:answer_last(:oak_1), 1),
     busy_round(:answer_last(:ash_1), 5),

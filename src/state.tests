@@ -186,3 +186,10 @@ test "the baseline can't be paused or retired" {
     )
   })
 }
+
+test "a paused ranker can't retire a rival" {
+  expect not is_allowed(saved => {
+    saved.apply(:pause("c"))
+    saved.rankers.put("a", Ranker { team: "red", retired_by: "c" })
+  })
+}

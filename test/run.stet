@@ -110,6 +110,11 @@ fn wait_for_row(request: Str, row: Str) {
   expect_same(engineer.listing(request).join("; "), row)
 }
 
+fn give_command(command: Str) {
+  var engineer = Client("ENGINEER {engineer_token}")
+  expect_same(engineer.request(command), "OK")
+}
+
 fn longest_ranking(prefix: Str) -> Text {
   List.filled_by(100, rank => "{prefix}{rank}".pad_start(256, '0')).join(" ")
 }
@@ -127,6 +132,13 @@ fn run_experiment() {
     wait_for_row("CONTESTS good", "bad wins={front_ends * 20} losses=0 ties=0 unclicked=0")
     search_and_click("SEARCH 4 shoes", 1, 3, "a")  // The winner has to be answering.
     wait_for_row("RANKERS", "bad workers=0 timeouts=0 retired_by=good")
+
+    // It's rolled back, and then retired again on the same tallies.
+    give_command("BASELINE bad")
+    var worker = Client("RANKER {ranker_token} bad")
+    wait_for_row("STANDINGS", "good wins={front_ends * 20} losses=0 verdict=better")
+    give_command("NO_BASELINE")
+    expect_same(worker.receive(), "ERR retired")
   })
 
   wait_for_row("RANKERS", "good workers=0 timeouts=0 active")
@@ -152,6 +164,10 @@ fn fill_memory() {
 
     expect_same(ids[ids.size - 1], "-")
     expect_same(site.request("CLICK {ids[0]} {ranking.first_bytes(256)}"), "OK")
+
+    give_command("PAUSE filler")
+    expect_same(site.request("SEARCH 100 shoes"), "ERR no_rankers")
+    give_command("BASELINE filler")
   })
 
   stop_relay(relay)
