@@ -18,4 +18,6 @@ limits src/main.stet
   // The referee is proved to pass the rankers that are answering.
   only src/referee may use src/state.State.retire_next
 
+  only src/engineer may use src/state.State.apply
+
   nobody may use saved_state.Tx.skip_proof

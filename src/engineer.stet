@@ -31,9 +31,13 @@ fn respond(request: EngineerRequest) -> Text {
 }
 
 fn save_command(command: Command) {
-  // A command with nothing to change doesn't need the disk, which may be failing.
-  if database.state().is_in_effect(command) and not Unconfirmed.may_undo(command) { return }
+  // It succeeds only if the store has saved the command, or already had it.
+  claim if succeeds {
+    is_settled(command) returned true
+      or (state.save returned _ and State.apply(_, command) returned _)
+  }
 
+  if is_settled(command) { return }
   Unconfirmed.add(command)
   state.save((saved, tx) => {
     tx.allow_when_full()  // Searches go on without room, so a broken ranker would too.
@@ -41,6 +45,15 @@ fn save_command(command: Command) {
   })
 
   Unconfirmed.remove(command)
+}
+
+// A command with nothing to change doesn't need the disk, which may be failing.
+fn is_settled(command: Command) -> Bool {
+  claim if succeeds and result {
+    State.is_in_effect(_, command) returned true and Unconfirmed.may_undo(command) returned false
+  }
+
+  database.state().is_in_effect(command) and not Unconfirmed.may_undo(command)
 }
 
 fn ranker_rows(saved: State) -> List<Text> {

@@ -2,6 +2,7 @@
 import tasks
 import server/config
 import server/listener
+import server/saved_state
 import ./pool { Assignment, Ticket }
 import ./protocol { FrontEndRequest }
 import ./refusal { Refusal }
@@ -132,6 +133,14 @@ fn ask_rankers(query: Query, timeout: Duration) -> Answers {
 }
 
 fn assign(query: Query) -> Ticket {
+  // It goes by what's saved now, so it sees every command that has been confirmed.
+  claim before pool.assign(names, baseline, _, _) {
+    last saved_state.Database<State>.state returned latest
+      and baseline == latest.baseline
+      and last pool.connected_rankers returned connected
+      and names == latest.contenders(connected)
+  }
+
   saved = database.state()
   active = saved.contenders(pool.connected_rankers())
   pool.assign(active, saved.baseline, query, (name, rival) => saved.tally(name, rival))

@@ -15,6 +15,8 @@ pub fn Health.new() -> Health { Health {} }
 
 // This is only for an answer that came in time.
 pub fn Health.record_answer(edit self, ranking: Ranking) {
+  claim @is_answering() == (ranking.size >= 1) and not @is_stalled()
+
   @last_answer_had_results = not ranking.is_empty()
   @timeouts_in_a_row = 0
 }

@@ -55,6 +55,8 @@ pub fn choose_rivals(
     }
   }
 
+  claim if baseline is some(name) and contenders.has(name) { result.left == name }
+
   baseline_at = contenders.find_where(name => name == baseline)
   loop {
     left = baseline_at else Random.below(contenders.size)

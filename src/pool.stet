@@ -105,6 +105,13 @@ fn Pool.choose(
       and result.all(choice => @meets(choice.worker, :not_passed_over, now))
   }
 
+  // The search goes to the baseline, unless it has no worker or they're all passed over.
+  claim if baseline is some(name) and active.has(name) and @can_meet(name, :connected, now) {
+    result.any(choice => choice.ranker == name)
+      or (not @can_meet(name, :not_passed_over, now)
+        and active.any(ranker => @can_meet(ranker, :unstalled, now)))
+  }
+
   // One of the search's workers has to meet the first standard, and each of them the second.
   (for_one, for_each) = if active.any(ranker => @has_worker(ranker, :unstalled, now)) {
     (Standard.unstalled, Standard.not_passed_over)

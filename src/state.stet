@@ -102,7 +102,7 @@ pub State is saved_state.Stored {
       retirements_are_fair,
     )
 
-    // No change breaks the last three rules, starting from a relay with no data.
+    // No change breaks the last four rules, starting from a relay with no data.
     if not tx.skips_proof {
       proved require if before.has_mirrored_tallies() {
         after.closes_nothing(before) or after.only_tallies(before)
@@ -110,6 +110,7 @@ pub State is saved_state.Stored {
 
       proved require if before.has_mirrored_tallies() { after.has_mirrored_tallies() }
       proved require if before.has_mirrored_tallies() { retirements_are_fair }
+      proved require if before.spares_baseline() { after.spares_baseline() }
     }
   }
 }
@@ -122,6 +123,12 @@ spec fn State.has_mirrored_tallies(self) -> Bool {
 }
 
 pub proof fn new_tallies_are_mirrored() { claim State {}.has_mirrored_tallies() }
+
+// The baseline, if there is one, is neither retired nor paused.
+spec fn State.spares_baseline(self) -> Bool {
+  name = @baseline else return true
+  @rankers.row(name) is some(ranker) and ranker.retired_by is none and not ranker.is_paused
+}
 
 spec fn State.closes_nothing(self, before: State) -> Bool {
   identical(@tallies, before.tallies) and every search_id: Text {
@@ -240,6 +247,8 @@ fn State.is_active(self, name: RankerName) -> Bool {
 
 // Returns whether the command has nothing to change, and fails if it isn't allowed.
 pub fn State.is_in_effect(self, command: Command) -> Bool {
+  claim if succeeds { result == @obeys(command) }
+
   match command {
     :baseline(name) => if @rankers.has(name) { @baseline == name } else { fail Refusal.unknown }
     :no_baseline => @baseline is none
@@ -253,6 +262,33 @@ pub fn State.is_in_effect(self, command: Command) -> Bool {
 }
 
 pub fn State.apply(edit self, command: Command) {
+  // No command changes a tally or loses a click, and one that's refused changes nothing.
+  claim identical(@tallies, old @tallies) and identical(@searches, old @searches)
+  claim if fails { identical(self, old self) }
+
+  // It's refused only for the reasons that engineers are given.
+  claim succeeds == match command {
+    :baseline(name) => (old @rankers).row(name) is not none
+    :no_baseline => true
+    :pause(name) | :resume(name) => (old @rankers).row(name) is some(ranker)
+      and ranker.retired_by is none
+      and (command is :resume(_) or old @baseline != name)
+  }
+
+  // It does what it says, and leaves the other rankers alone.
+  claim if succeeds { @obeys(command) }
+  claim match command {
+    :baseline(name) => @rankers.differs_only_at(old @rankers, name)
+    :no_baseline => identical(@rankers, old @rankers)
+    :pause(name) | :resume(name) =>
+      @rankers.differs_only_at(old @rankers, name) and @baseline == old @baseline
+  }
+
+  // `undoes` misses nothing.
+  claim every earlier: Command {
+    if (old self).obeys(earlier) and not command.undoes(earlier) { @obeys(earlier) }
+  }
+
   if @is_in_effect(command) { return }
   match command {
     :baseline(name) => {
@@ -267,6 +303,15 @@ pub fn State.apply(edit self, command: Command) {
     :no_baseline => @baseline = none
     :pause(name) => @update_ranker(name, ranker => { ranker.is_paused = true })
     :resume(name) => @update_ranker(name, ranker => { ranker.is_paused = false })
+  }
+}
+
+spec fn State.obeys(self, command: Command) -> Bool {
+  match command {
+    :baseline(name) => @baseline == name
+    :no_baseline => @baseline is none
+    :pause(name) => @rankers.row(name)?.is_paused == true
+    :resume(name) => @is_active(name)
   }
 }
 
