@@ -3,7 +3,8 @@
 A relay that compares search rankers on live traffic. It sends each search to two of them, and they
 take turns picking their best unused result, with a coin toss for who opens each round. The one
 whose picks get more clicks wins that search. The relay tallies the wins, gives more traffic to
-close contests, and retires rankers that are clearly losing.
+close contests, and retires rankers that are clearly losing. Engineers can name a baseline for the
+others to meet, pause a ranker, and roll back a retirement.
 
 ## Running it
 
@@ -63,8 +64,9 @@ Once the click window has closed:
   connection, it sends `CLICK id result`. A connection does one request at a time, so open several.
   The id is `-` if the search couldn't be saved, as when the disk or memory is full. Its results
   are good, but it takes no clicks.
-- **An engineer** sends `RANKERS` or `CONTESTS name`, and gets `OK n` and then n rows. A retired
-  ranker's row ends with `retired_by=name` in place of `active`.
+- **An engineer** sends `RANKERS`, `CONTESTS name` or `STANDINGS`, and gets `OK n` and then n rows.
+  In `RANKERS`, a row ends with `active`, `baseline`, `paused` or `retired_by=name`. Engineers also
+  send the commands in the next section.
 
 A limit is from 1 to 100, and a ranking has up to 100 results. A result is up to 256 bytes of
 printable ASCII with no spaces. A search's text is up to 4,096 bytes, isn't blank, and has no
@@ -72,7 +74,44 @@ control characters, such as tabs, or line breaks. A name is up to 64 of `a-z`, `
 `-`.
 
 A refusal is `ERR word`, and src/refusal.stet explains each word. The relay closes the connection
-after a refused sign-in, `ERR bad_line` or `ERR retired`. A click is always safe to send again.
+after a refused sign-in, `ERR bad_line` or a worker's `ERR retired`. A click is always safe to send
+again.
+
+## Running an experiment
+
+| Command | What it does |
+|-|-|
+| `BASELINE name` | Makes that ranker the baseline, connected or not, and brings it back if it's paused or retired |
+| `NO_BASELINE` | Leaves the relay without a baseline |
+| `PAUSE name` | Takes a ranker out of the experiment |
+| `RESUME name` | Makes it active again |
+
+Each gets `OK` once it's saved, or if it has nothing to change. After `ERR try_later` it may or may
+not have been saved, so send it again. A name that no ranker has had gets `ERR unknown`, pausing the
+baseline gets `ERR baseline`, and pausing or resuming a retired ranker gets `ERR retired`.
+
+**The baseline** is sent every search, along with one other active ranker, drawn by the weight of
+their contest. With nobody to meet, it answers alone. While it has no worker, or they're all passed
+over, the others meet each other. It's never retired, and for every other rule it counts as active.
+
+**A rollback** is naming a retired ranker as the baseline, and is the only way out of retirement. Its
+workers may then sign in again. A former baseline is an ordinary active ranker, so it can be retired
+at once, on the tallies that it already has.
+
+**A paused ranker** is sent no new search, even if that leaves nobody to ask. It retires nobody, and
+isn't retired. Its workers stay connected and more may sign in, and the searches that it was given
+finish and count as usual.
+
+**`STANDINGS`** gives every other ranker's whole tally against the baseline, or `ERR no_baseline`:
+
+    ann  > BASELINE old
+    ann  < OK
+    ann  > STANDINGS
+    ann  < OK 1
+    ann  < new wins=1 losses=0 verdict=undecided
+
+The verdict is `better` if the baseline is clearly losing to that ranker, by the test that retirement
+uses, and `worse` if that ranker is clearly losing to the baseline.
 
 ## How it decides
 
@@ -143,23 +182,35 @@ A proof covers the calls that return, and takes the store and the random numbers
   rival's losses. That the referee gets round to closing each search is only tested.
 - Of two contests with as many decided searches, the closer never weighs less, and none weighs under
   a tenth of a level one. One that stands at two to one or wider, over 100 or more decided searches,
-  weighs at most half. A draw gives two different contenders. That it follows the weights, and
-  leaves out retired rankers, is only tested.
+  weighs at most half. A draw gives two different contenders. That it follows the weights is only
+  tested.
 
 **Stalls**
 - While an active ranker has a worker that isn't stalled, the workers that are chosen for a search
   include such a one, and none that's passed over. Stalls never leave a search with nobody to ask.
-- Judging which workers are stalled or passed over, listing the active rankers, taking turns and
+- Judging which workers are stalled or passed over, listing the connected rankers, taking turns and
   sending the jobs to those that were chosen are only tested.
 
 **Retirement**
 - A ranker isn't judged to be clearly losing until it's at least 40 wins and 3.8 standard deviations
   behind. It always is if it has lost two to one over 1,000 or more decided searches. Ties and
   unclicked searches make no difference.
-- No change retires a ranker unless it's clearly losing to an active rival, and none brings one back
-  or moves a name to another team.
+- No change retires a ranker unless it's active, and clearly losing to an active rival. None brings
+  one back without making it the baseline, or moves a name to another team.
 - The referee retires a ranker only for a winner that's in its latest list of answering rankers, and
   its search for such a loser misses none. Keeping that list right is only tested.
+
+**Engineers' commands**
+- No change retires or pauses the baseline.
+- A search's workers are chosen by what's saved at that moment. None is a paused or retired ranker's,
+  and one is the baseline's, if it has a worker that isn't passed over.
+- A command does what it says, and is refused only for the reasons above or a failed save. It changes
+  no tally, loses no click, and doesn't pause, resume or bring back any other ranker.
+- It's confirmed only once the store has saved it, or if the saved data already agrees with it. That
+  no unconfirmed command can then undo it, and that only a command ends a pause or moves the baseline,
+  are only tested.
+- A verdict follows the test that retirement uses, and stays `undecided` within 40 wins. That each row
+  of the standings shows the right tally is only tested.
 
 **Also checked on every change,** which isn't saved if the check fails: the rules above that say "no
 change" or "every change", and that wins and losses agree. Some of their proofs start from an empty
@@ -167,6 +218,6 @@ relay, so these checks also guard data that was saved earlier.
 
 **Only tested:** everything else. That includes the protocol and sign-in, that valid searches are
 answered, the odds of a wrong retirement (over the first 5,000 decided searches), and that confirmed
-clicks survive crashes and races. Generated experiments with three rankers, late answers and power
-failures are compared with a plain model. So is who gets each search, and when a loser is retired, as
-workers hang, recover and leave.
+clicks survive crashes and races. Generated experiments with three rankers, late answers, commands and
+power failures are compared with a plain model. So is when a loser is retired, as workers hang,
+recover and leave, and who gets each search, as engineers also pause rankers and move the baseline.
