@@ -202,13 +202,13 @@ A proof covers the calls that return, and takes the store and the random numbers
 
 **Engineers' commands**
 - No change retires or pauses the baseline.
-- A search's workers are chosen by what's saved at that moment. None is a paused or retired ranker's,
-  and one is the baseline's, if it has a worker that isn't passed over.
-- A command does what it says, and is refused only for the reasons above or a failed save. It changes
-  no tally, loses no click, and doesn't pause, resume or bring back any other ranker.
-- It's confirmed only once the store has saved it, or if the saved data already agrees with it. That
-  no unconfirmed command can then undo it, and that only a command ends a pause or moves the baseline,
-  are only tested.
+- A search's workers are chosen by the saved data that it last read. None is a paused or retired
+  ranker's, and one is the baseline's, if it has a worker that isn't passed over.
+- The change that's saved for a command does what it says, and is refused only for the reasons above.
+  It changes no tally, loses no click, and doesn't pause, resume or bring back any other ranker.
+- A command succeeds only once the store has saved it, or if the saved data already agrees with it.
+  Its reply, that no unconfirmed command can then undo it, and that only a command ends a pause or
+  moves the baseline, are only tested.
 - A verdict follows the test that retirement uses, and stays `undecided` within 40 wins. That each row
   of the standings shows the right tally is only tested.
 
