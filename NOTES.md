@@ -1,10 +1,9 @@
 # Notes
 
 ## Open questions
-- **Should a ranker that's brought back from a pause have to answer again before it retires a rival?**
-  Here it doesn't. It's answering if its last job before the pause was answered, however long ago. So
-  a winner that hung while it was paused can retire a working rival, unless that's the baseline. The
-  alternative is that a pause makes the relay forget its workers' last answers.
+- **What if a ranker returns the pinned result itself?** The ticket for `PINNED` doesn't say. Here
+  it's left out of that answer, both for the picks (rule 1) and for counting the places that earn
+  credit (rule 9). So with `sale` pinned, `sale p` against `n m` credits one place, and not two.
 
 ## Rules that must always hold
 1. No result appears twice in a list.
@@ -24,6 +23,9 @@
     it back.
 12. No engineer's command changes a tally or loses a click.
 13. A command gets `OK` only once it's saved, and only `BASELINE` ends a retirement.
+14. A pinned result is first in its list, and a click on it earns neither ranker any credit.
+15. A ranker that's back from a pause retires nobody until it has answered a new search in time, with
+    at least one result.
 
 ## Other rules
 - If one ranker times out, the caller gets the other's list. If both do, it gets `ERR timed_out`.
@@ -37,6 +39,10 @@
 - While the relay shuts down, no timeouts are added to a ranker's count. Idle workers are
   disconnected first, so a search that arrives then may get `ERR no_rankers` or `ERR timed_out`.
 - An empty ranking is an answer, and ends a stall. A late or repeated one is ignored, with no reply.
+- An answer that has only the pinned result fills no place, but still makes its ranker answering.
+- A job from before a pause can't make its ranker answering afterwards, even if the worker only reads
+  it then. Otherwise it counts as usual: an answer in time ends a stall, and after a timeout or an
+  empty answer that worker isn't answering.
 - With only one active ranker connected, it answers alone, and the search counts for nobody.
 - Ties and unclicked searches don't affect traffic or retirement.
 - An open search that was saved without a count of credited places credits its whole list.
