@@ -5,7 +5,7 @@ import server/saved_state
 import server/scenarios { DiskFault, kill, power_loss, set_disk_fault, start, wait }
 import ./clients {
   connect, report, send, engineer_token, id_in, quick_timeout, quick_window, results_in,
-  with_quick_relay,
+  with_quick_relay, with_relay,
 }
 import ./commands { Saves }
 import ./sockets { Client, Fleet, front_ends, settle }
@@ -75,6 +75,12 @@ test "a paused ranker gets no searches, and neither retires nor is retired until
 
     expect lab.send("RESUME new") == "OK"
     wait(2s)
+    if winner == "new" {
+      expect lab.status(loser) == "active"
+      expect lab.lists(1) == ["n p"]
+      wait(2s)
+    }
+
     expect lab.status(loser) == "retired_by={winner}"
     for verb in ["PAUSE", "RESUME"] {
       expect lab.send("{verb} {loser}") == "ERR retired"
@@ -104,6 +110,115 @@ test "a paused ranker finishes its job and may sign in, but isn't asked even as 
     wait_for_tallies()
     expect lab.rows("CONTESTS new") == ["prod wins=1 losses=0 ties=0 unclicked=0"]
     expect lab.rows("RANKERS").has("new workers=2 timeouts=0 paused")
+  })
+}
+
+// ## Coming back from a pause
+
+const comebacks: [Str] = ["RESUME new", "BASELINE new"]
+const new_hangs: [(Str, Str?)] = [("prod", "p q"), ("new", none)]
+
+fn Lab.status_soon(edit self, name: Str) -> Text {
+  wait(2s)
+  @status(name)
+}
+
+test "a winner that's back from a pause retires nobody until it answers a new search"
+    with scenarios {
+  with_quick_relay(() => {
+    var lab = Lab(["prod", "new"])
+    lab.search_and_click(60, "n")
+    expect lab.send("PAUSE new") == "OK"
+    expect lab.rows("CONTESTS new").is_empty()
+    wait_for_tallies()
+
+    expect lab.send(each(comebacks)) == "OK"
+    expect lab.status_soon("prod") == "active"
+    expect results_in(lab.fleet.search(new_hangs).reply) == "p q"
+    expect lab.status_soon("prod") == "active"
+    expect lab.lists(1) == ["n p"]
+    expect lab.status_soon("prod") == "retired_by=new"
+  })
+}
+
+test "a command that ends no pause leaves the winner answering" with scenarios {
+  with_quick_relay(() => {
+    var lab = Lab(["prod", "new"])
+    lab.search_and_click(60, "n")
+    expect lab.send(each(comebacks)) == "OK"
+    expect lab.rows("CONTESTS new").is_empty()
+    wait(quick_window)
+    expect lab.status_soon("prod") == "retired_by=new"
+  })
+}
+
+test "a job that's held through a pause can stop its ranker answering, but can't start it"
+    with scenarios {
+  with_relay(2s, 10s, () => {
+    // "new" answers some new searches, and then the job that it held. None is a hang.
+    endings: [(List<Str>, Str?, Str)] = [
+      ([], "n m", "active"),
+      (["n m"], "n m", "retired_by=new"),
+      (["n m", ""], "n m", "active"),
+      (["n m"], "", "active"),
+      (["n m"], none, "active"),
+    ]
+    (new_answers, held_answer, status) = each(endings)
+    var lab = Lab(["prod", "new"]), sites = front_ends(1)
+    lab.search_and_click(49, "n")
+    sites[0].send("SEARCH 2 shoes")
+    settle()
+    lab.fleet.answer("prod", lab.fleet.poll_job("prod") else panic("it wasn't asked"), "p q")
+    held = lab.fleet.poll_job("new") else panic("it wasn't asked")
+
+    for command in ["PAUSE new", each(comebacks)] { expect lab.send(command) == "OK" }
+    for results in new_answers { _ = lab.fleet.search([("prod", "p q"), ("new", results)]) }
+    if held_answer is some(results) { lab.fleet.answer("new", held, results) }
+    expect sorted_results(sites[0].receive()) == if held_answer == "n m" { "n p" } else { "p q" }
+
+    wait(10s)
+    expect lab.status_soon("prod") == status
+  })
+}
+
+test "a retirement that's saved just behind a pause and its end doesn't go by earlier answers"
+    with scenarios {
+  with_quick_relay(() => {
+    var lab = Lab(["prod", "new"]), colleague = Client("ENGINEER {engineer_token}")
+    lab.search_and_click(49, "n")
+    _ = lab.fleet.search(new_hangs)
+    wait_for_tallies()
+
+    // Until the disk catches up, the referee sees a winner that's active and answering.
+    set_disk_fault(:slow(2s))
+    lab.engineer.send("PAUSE new")
+    settle()
+    colleague.send(each(comebacks))
+    settle()
+    expect lab.lists(1) == ["n p"]
+    expect lab.engineer.receive() == "OK" and colleague.receive() == "OK"
+    set_disk_fault(:ok)
+
+    wait(10s)
+    expect lab.status("prod") == "active"
+    expect lab.lists(1) == ["n p"]
+    expect lab.status_soon("prod") == "retired_by=new"
+  })
+}
+
+test "a pause and its end leave a worker's stall, and its count of timeouts, as they were"
+    with scenarios {
+  with_quick_relay(() => {
+    var lab = Lab(["prod", "new"])
+    comeback = each(comebacks)
+    for _ in 0..3 {
+      expect lab.fleet.search(new_hangs).jobs.has("new")
+      for command in ["NO_BASELINE", "PAUSE new", comeback] { expect lab.send(command) == "OK" }
+    }
+
+    expect lab.lists(1) == ["p q"]
+    wait(5s)
+    expect lab.lists(1) == ["n p"]
   })
 }
 

@@ -134,7 +134,7 @@ fn ask_rankers(query: Query, timeout: Duration) -> Answers {
 
 fn assign(query: Query) -> Ticket {
   // It goes by what's saved now, so it sees every command that has been confirmed.
-  claim before pool.assign(names, baseline, _, _) {
+  claim before pool.assign(names, baseline, _, _, _) {
     last saved_state.Database<State>.state returned latest
       and baseline == latest.baseline
       and last pool.connected_rankers returned connected
@@ -143,7 +143,13 @@ fn assign(query: Query) -> Ticket {
 
   saved = database.state()
   active = saved.contenders(pool.connected_rankers())
-  pool.assign(active, saved.baseline, query, (name, rival) => saved.tally(name, rival))
+  pool.assign(
+    active,
+    saved.baseline,
+    query,
+    (name, rival) => saved.tally(name, rival),
+    name => saved.stint(name),
+  )
 }
 
 fn collect(asked: Assignment, timeout: Duration) -> Answer {

@@ -1,12 +1,22 @@
 // How one worker's latest jobs ended. That decides which searches it may be given, and whether its
 // ranker may retire a rival.
-import ./terms { Ranking }
+import ./terms { RankerName, Ranking }
 
 const timeouts_to_stall = 3
 const rest = 5s  // How long a stalled worker is passed over after each timeout.
 
+// A ranker begins a new stint each time that a pause of it ends. They're numbered from 0, and a job
+// belongs to the one that it was given in.
+pub type Stint = Size
+
+// A ranker that's answering, so long as this is still its stint.
+pub data Answering { ranker: RankerName, stint: Stint }
+
 pub type Health {
-  last_answer_had_results: Bool = false,
+  // This is none unless the job that ended last was answered in time, with at least one result.
+  // Then it's the latest stint of any job in that run of good answers.
+  pub readonly answering_in: Stint? = none,
+
   timeouts_in_a_row: Size = 0,
   last_timeout: MonotonicTime = MonotonicTime.distant_past(),
 }
@@ -14,20 +24,18 @@ pub type Health {
 pub fn Health.new() -> Health { Health {} }
 
 // This is only for an answer that came in time.
-pub fn Health.record_answer(edit self, ranking: Ranking) {
-  claim @is_answering() == (ranking.size >= 1) and not @is_stalled()
+pub fn Health.record_answer(edit self, ranking: Ranking, stint: Stint) {
+  claim (@answering_in is not none) == (ranking.size >= 1) and not @is_stalled()
 
-  @last_answer_had_results = not ranking.is_empty()
+  @answering_in = if ranking.is_empty() { none } else { max(stint, @answering_in else stint) }
   @timeouts_in_a_row = 0
 }
 
 pub fn Health.record_timeout(edit self, now: MonotonicTime) {
+  @answering_in = none
   @timeouts_in_a_row += 1
   @last_timeout = now
 }
-
-// Whether the job that ended last was answered in time, with at least one result.
-pub fn Health.is_answering(self) -> Bool { @last_answer_had_results and @timeouts_in_a_row == 0 }
 
 pub fn Health.is_stalled(self) -> Bool { @timeouts_in_a_row >= timeouts_to_stall }
 

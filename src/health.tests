@@ -1,7 +1,7 @@
 test "the third timeout in a row, and each one after it, starts a rest of just five seconds" {
   var health = Health(), now = Clock.monotonic()
   for _ in 0..2 { health.record_timeout(now) }
-  health.record_answer(["a"])
+  health.record_answer(["a"], 0)
   for _ in 0..2 { health.record_timeout(now) }
   expect not health.is_stalled() and not health.is_passed_over(true, now)
 
@@ -17,8 +17,8 @@ test "an empty answer ends a stall, but only one with results counts as answerin
   var health = Health()
   for _ in 0..3 { health.record_timeout(Clock.monotonic()) }
 
-  health.record_answer([])
-  expect not health.is_stalled() and not health.is_answering()
-  health.record_answer(["a"])
-  expect health.is_answering()
+  health.record_answer([], 0)
+  expect not health.is_stalled() and health.answering_in is none
+  health.record_answer(["a"], 0)
+  expect health.answering_in == 0
 }

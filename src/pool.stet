@@ -2,7 +2,7 @@
 // of a ranker, which may have several. None of this is saved.
 import shared_state { KeyQueue, SharedState, Table, Tx, Visitor }
 import tasks
-import ./health { Health }
+import ./health { Answering, Health, Stint }
 import ./matchmaking
 import ./tally { Tally }
 import ./terms { Query, RankerName, Ranking }
@@ -20,7 +20,7 @@ type Worker {
 }
 
 type Progress = waiting | answered(Ranking) | timed_out | abandoned
-data Job { worker: WorkerId, query: Query, progress: Progress = :waiting }
+data Job { worker: WorkerId, query: Query, stint: Stint, progress: Progress = :waiting }
 
 pub type Pool {
   rankers: Table<RankerName, List<WorkerId>> = Table(),  // No list here is empty.
@@ -52,10 +52,13 @@ pub fn connected_rankers() -> List<RankerName> {
   shared_state.read(Workers, pool => pool.rankers.keys())
 }
 
-pub fn answering_rankers() -> List<RankerName> {
-  shared_state.read(Workers, pool => {
-    pool.rankers.keys_where((_, line) => line.any(id => pool.workers.at(id).health.is_answering()))
-  })
+pub fn answering_rankers() -> List<Answering> {
+  shared_state.read(Workers, pool => pool.rankers.keys().filter_map(name => pool.answering(name)))
+}
+
+fn Pool.answering(self, ranker: RankerName) -> Answering? {
+  stints = @rankers.at(ranker).filter_map(id => @workers.at(id).health.answering_in)
+  Answering { ranker, stint: try stints.max() }
 }
 
 pub fn worker_count(ranker: RankerName) -> Size { workers_of(ranker).size }
@@ -178,16 +181,17 @@ pub fn assign(
   baseline: RankerName?,
   query: Query,
   tally_of: pure fn(RankerName, RankerName) -> Tally,
+  stint_of: pure fn(RankerName) -> Stint,
 ) -> Ticket {
   assignments = shared_state.change(Workers, (pool, tx) => {
     choices = pool.choose(active, baseline, Clock.monotonic(), tally_of)
-    choices.map(choice => pool.give_job(edit tx, choice, query))
+    choices.map(choice => pool.give_job(edit tx, choice, query, stint_of(choice.ranker)))
   })
 
   Ticket { assignments }
 }
 
-fn Pool.give_job(edit self, edit tx: Tx, choice: Choice, query: Query) -> Assignment {
+fn Pool.give_job(edit self, edit tx: Tx, choice: Choice, query: Query, stint: Stint) -> Assignment {
   Choice { ranker, worker } = choice
 
   // It goes to the back of the line, so that equals take turns.
@@ -197,7 +201,7 @@ fn Pool.give_job(edit self, edit tx: Tx, choice: Choice, query: Query) -> Assign
 
   @jobs_given += 1
   job = JobId(@jobs_given)
-  @jobs.put(job, Job { worker, query })
+  @jobs.put(job, Job { worker, query, stint })
   @workers.at_to_edit(worker).owed.push_back(job)
   @workers.at_to_edit(worker).unsent.push_back(job)
   tx.wake_all(news_of(worker))
@@ -297,7 +301,7 @@ fn Pool.end_job(edit self, edit tx: Tx, job: JobId, progress: Progress) {
   worker.owed.remove(job)
   worker.unsent.remove(job)
   match progress {
-    :answered(ranking) => worker.health.record_answer(ranking)
+    :answered(ranking) => worker.health.record_answer(ranking, @jobs.at(job).stint)
     :timed_out => worker.health.record_timeout(Clock.monotonic())
     :waiting | :abandoned => {}
   }

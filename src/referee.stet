@@ -1,9 +1,9 @@
 // The background work: tallies each search once its click window has closed, and retires the
 // rankers that are clearly losing.
 import tasks
+import ./health { Answering }
 import ./pool
 import ./state { database, Defeat, State }
-import ./terms { RankerName }
 
 const interval = 1s
 const batch_size = 500  // Searches and clicks wait while a batch is tallied.
@@ -50,7 +50,7 @@ fn retire_losers() {
   }
 }
 
-fn retire_one(answering: [RankerName]) -> Defeat? {
+fn retire_one(answering: [Answering]) -> Defeat? {
   claim before State.retire_next(_, given) { given == answering }
 
   state.save((saved, tx) => {

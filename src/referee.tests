@@ -101,10 +101,11 @@ test "a winner that has turned empty retires nobody until it has results again" 
 type Worker = new | spare  // These are both the winner's.
 type Reply = prompt | empty | late | silent
 type Replies = List<Reply> where it.size <= 3
-type Step = searches(Replies) | leave(Worker) | rejoin(Worker)
+type Step = searches(Replies) | leave(Worker) | rejoin(Worker) | pause_and_resume
 type Steps = List<Step> where it.size <= 5
 
-// `answering` has the winner's workers whose last job to end was answered in time, with results.
+// `answering` has the winner's workers whose last job to end was answered in time, with results,
+// and was sent since its last pause.
 type Contest { fleet: Fleet, answering: Set<Worker> }
 
 // The searches overlap, so the prompt answers all come before any of the other jobs times out.
@@ -145,6 +146,10 @@ fn Contest.apply(edit self, step: Step) {
     :rejoin(worker) => {
       @apply(:leave(worker))
       @fleet.join(worker.name, "new")
+    }
+    :pause_and_resume => {
+      for verb in ["PAUSE", "RESUME"] { expect report("{verb} new") == "OK" }
+      @answering.clear()
     }
   }
 }

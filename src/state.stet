@@ -5,6 +5,7 @@ import server/saved_state
 import server/store
 import ./commands { Command }
 import ./draft { Side }
+import ./health { Answering, Stint }
 import ./refusal { Refusal }
 import ./search { Outcome, Search, Verdict }
 import ./tally { Tally }
@@ -17,6 +18,14 @@ pub data Ranker {
   retired_by: RankerName? = none,  // The rival that it clearly lost to.
   timeouts: Size = 0,  // How many searches it failed to answer in time.
   is_paused: Bool = false,
+
+  // It's saved so that it changes just as the pause ends, and no retirement can come between them.
+  stint: Stint = 0,
+}
+
+fn Ranker.end_pause(edit self) {
+  if @is_paused { @stint += 1 }
+  @is_paused = false
 }
 
 pub data Defeat { loser: RankerName, winner: RankerName }
@@ -235,6 +244,8 @@ fn State.update_ranker(edit self, name: RankerName, make_edit: fn(edit Ranker)) 
 
 pub fn State.all_rankers(self) -> List<(RankerName, Ranker)> { @rankers.all().to_list() }
 
+pub fn State.stint(self, name: RankerName) -> Stint { @rankers.get(name)?.stint else 0 }
+
 // The baseline counts as active.
 fn State.is_active(self, name: RankerName) -> Bool {
   claim result == (@rankers.row(name)?.retired_by is none and @rankers.row(name)?.is_paused != true)
@@ -295,14 +306,14 @@ pub fn State.apply(edit self, command: Command) {
       // This is also the rollback.
       @update_ranker(name, ranker => {
         ranker.retired_by = none
-        ranker.is_paused = false
+        ranker.end_pause()
       })
 
       @baseline = name
     }
     :no_baseline => @baseline = none
     :pause(name) => @update_ranker(name, ranker => { ranker.is_paused = true })
-    :resume(name) => @update_ranker(name, ranker => { ranker.is_paused = false })
+    :resume(name) => @update_ranker(name, ranker => ranker.end_pause())
   }
 }
 
@@ -409,13 +420,14 @@ pub fn State.contenders(self, connected: [RankerName]) -> List<RankerName> {
 }
 
 // Finds a ranker to retire. The winner has to be active and answering, so that it can take over.
-pub fn State.next_defeat(self, answering: [RankerName]) -> Defeat? {
+pub fn State.next_defeat(self, answering: [Answering]) -> Defeat? {
   claim if result is some(defeat) { @is_defeat(defeat.loser, defeat.winner, answering) }
   claim if result is none {
     every loser: RankerName, winner: RankerName { not @is_defeat(loser, winner, answering) }
   }
 
-  for winner in @contenders(answering) {
+  for Answering { ranker: winner, stint } in answering {
+    if not @is_active(winner) or stint != @stint(winner) { continue }
     if @next_loser_to(winner) is some(loser) { return Defeat { loser, winner } }
   }
 
@@ -440,7 +452,7 @@ fn State.next_loser_to(self, winner: RankerName) -> RankerName? {
 }
 
 // Rankers retire one at a time, since each of several may be losing to the next.
-pub fn State.retire_next(edit self, answering: [RankerName]) -> Defeat? {
+pub fn State.retire_next(edit self, answering: [Answering]) -> Defeat? {
   // Only that loser is retired, and its winner was answering and active.
   claim if result is some(defeat) {
     (old self).is_defeat(defeat.loser, defeat.winner, answering)
@@ -460,9 +472,11 @@ spec fn State.is_defeat(
   self,
   loser: RankerName,
   winner: RankerName,
-  answering: [RankerName],
+  answering: [Answering],
 ) -> Bool {
-  answering.has(winner) and @is_active(winner) and @is_beaten(loser, winner)
+  answering.has(Answering { ranker: winner, stint: @stint(winner) })
+    and @is_active(winner)
+    and @is_beaten(loser, winner)
 }
 
 // Whether `loser` is still active, isn't the baseline, and is clearly losing to `winner`.

@@ -24,6 +24,10 @@ fn state_with_whitewashes(whitewashes: [(RankerName, RankerName)]) -> State {
   saved
 }
 
+fn never_paused(names: [RankerName]) -> List<Answering> {
+  names.map(ranker => Answering { ranker, stint: 0 })
+}
+
 fn sample_search() -> Search {
   Search(:rivals(answer("a", "x y"), answer("b", "y x")), [:left], 2)
 }
@@ -41,15 +45,15 @@ test "a search stops taking clicks just as it falls due, whatever order the wind
 
 test "when rankers beat each other in a circle, one is left" {
   var saved = state_with_whitewashes([("a", "b"), ("b", "c"), ("c", "a")])
-  while saved.retire_next(["a", "b", "c"]) is not none {}
+  while saved.retire_next(never_paused(["a", "b", "c"])) is not none {}
 
   expect saved.contenders(["a", "b", "c"]).size == 1
 }
 
 test "a loser isn't retired while the ranker that beat it is away" {
   var saved = state_with_whitewashes([("a", "b")])
-  expect saved.retire_next(["b", "c"]) is none
-  expect saved.retire_next(["a"]) == Defeat { loser: "b", winner: "a" }
+  expect saved.retire_next(never_paused(["b", "c"])) is none
+  expect saved.retire_next(never_paused(["a"])) == Defeat { loser: "b", winner: "a" }
 }
 
 // ## Breaking `State.rules` on purpose
@@ -62,7 +66,7 @@ test "a loser isn't retired while the ranker that beat it is away" {
 // - "alone", which counts for nobody
 fn is_allowed(now: Moment = noon, make_edit: fn(edit State)) -> Bool {
   var before = state_with_whitewashes([("a", "b"), ("b", "c"), ("c", "a")])
-  _ = before.retire_next(["a"])
+  _ = before.retire_next(never_paused(["a"]))
   before.open_search("s", sample_search(), noon)
   before.open_search("won", sample_search(), noon)
   before.open_search(
