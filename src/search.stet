@@ -8,6 +8,13 @@ import ./terms { Limit, max_results, RankerName, Ranking, ResultId }
 // `ranking` is none if the ranker didn't answer in time.
 pub data Answer { ranker: RankerName, ranking: Ranking? }
 
+fn Answer.without(self, id: ResultId) -> Answer {
+  Answer {
+    ranker: @ranker,
+    ranking: @ranking.map(ranking => Ranking(ranking.filter(other => other != id))),
+  }
+}
+
 // A ranker is asked alone when it has no rival to meet.
 pub type Answers = alone(Answer) | rivals(left: Answer, right: Answer)
 
@@ -20,23 +27,38 @@ pub fn Answers.timed_out(self) -> List<RankerName> {
   all.filter(answer => answer.ranking is none).map(answer => answer.ranker)
 }
 
+fn Answers.without(self, id: ResultId) -> Answers {
+  match self {
+    :alone(only) => :alone(only.without(id))
+    :rivals(left, right) => :rivals(left.without(id), right.without(id))
+  }
+}
+
 pub data Rivals { left: RankerName, right: RankerName }
 
 pub type Verdict = won_by(Side) | tied | unclicked
 
 pub data Outcome { rivals: Rivals, verdict: Verdict }
 
+// A result that the front end put above the picks. It's neither ranker's.
+data Pin { id: ResultId, is_clicked: Bool }
+
 pub type Search {
   picks: List<Pick>,
   rivals: Rivals?,      // This is none if the search counts for nobody.
   clicked: List<Bool>,  // One for each pick, so that a click takes no more memory.
 
-  // Clicks earn credit only on this many places, from the top. A search that was saved without
+  // Clicks earn credit only on this many picks, from the first. A search that was saved without
   // this field credits them all.
   credited_places: Size = max_results,
+
+  pin: Pin? = none,
 } where clicked.size == picks.size
   // allow(slow-guard): a search has at most 100 picks.
   claim draft.has_no_repeats(@picks)
+  claim if @pin is some(pinned) {
+    every pick in @picks { pick.id != pinned.id }
+  }
 
 pub Search is store.Row
 
@@ -80,7 +102,18 @@ fn toss_coins(rounds: Size) -> List<Side> {
 }
 
 // `coins` has the winner of each round's toss.
-pub fn Search.new(answers: Answers, coins: [Side], limit: Limit) -> Search {
+pub fn Search.new(answers: Answers, coins: [Side], limit: Limit, pin: ResultId? = none) -> Search {
+  require limit <= 2 * coins.size
+
+  id = pin else return Search.drafted(answers, coins, limit)
+
+  // A ranker may have returned the pinned result too. It can't pick that, so it's left out before
+  // the credited places are counted.
+  below = Search.drafted(answers.without(id), coins, limit - 1)
+  Search { ..below, pin: Pin { id, is_clicked: false } }
+}
+
+fn Search.drafted(answers: Answers, coins: [Side], limit: Size) -> Search {
   require limit <= 2 * coins.size
 
   // One answer is enough for a list.
@@ -141,15 +174,20 @@ fn Search.unclicked(take picks: List<Pick>, rivals: Rivals?, credited_places: Si
 
 // The list, as the caller sees it.
 pub fn Search.results(self) -> List<ResultId> {
-  claim result.size == @picks.size and every at, pick in @picks { result[at] == pick.id }
+  // The pinned result is first, and the picks follow.
+  spec above = if @pin is none { 0 } else { 1 }
+  claim if @pin is some(pin) { result.first() == pin.id }
+  claim result.size == above + @picks.size
+    and every at, pick in @picks { result[above + at] == pick.id }
   claim every later in 0..result.size { not result[..later].has(result[later]) }
 
-  @picks.map(pick => pick.id)
+  picked = @picks.map(pick => pick.id)
+  if @pin is some(pin) { [pin.id] + picked } else { picked }
 }
 
 // Two searches with the same results look the same, whoever picked them.
 pub proof fn pickers_are_hidden(one: Search, another: Search) {
-  require one.picks.size == another.picks.size
+  require one.pin?.id == another.pin?.id and one.picks.size == another.picks.size
   require every at, pick in one.picks { pick.id == another.picks[at].id }
 
   claim one.results() == another.results()
@@ -169,19 +207,29 @@ pub fn Search.click(edit self, id: ResultId) {
   // No click changes whom a search counts for.
   claim @outcome()?.rivals == (old self).outcome()?.rivals
 
+  if edit @pin is some(pin) and pin.id == id {
+    pin.is_clicked = true
+    return
+  }
+
   position = @picks.find_where(pick => pick.id == id) else fail Refusal.not_shown
   @clicked[position] = true
 }
 
 pub spec fn Search.was_clicked(self, id: Str) -> Bool {
-  any at, pick in @picks { pick.id == id and @clicked[at] }
+  (@pin is some(pin) and pin.id == id and pin.is_clicked)
+    or any at, pick in @picks { pick.id == id and @clicked[at] }
 }
+
+fn Search.is_pin_clicked(self) -> Bool { @pin is some(pin) and pin.is_clicked }
 
 // Whether this is the same search as `earlier`, with all of its clicks.
 pub fn Search.keeps(self, earlier: Search) -> Bool {
   @picks == earlier.picks
     and @rivals == earlier.rivals
     and @credited_places == earlier.credited_places
+    and @pin?.id == earlier.pin?.id
+    and (@is_pin_clicked() or not earlier.is_pin_clicked())
     and every at, was_clicked in earlier.clicked { @clicked[at] or not was_clicked }
 }
 
@@ -191,12 +239,13 @@ pub fn Search.outcome(self) -> Outcome? {
 
   // The ranker with more of its picks clicked in the credited places wins. Equal numbers tie,
   // unless nothing in the whole list was clicked.
+  spec has_click = @clicked.has(true) or @pin?.is_clicked == true
   claim if result is some(outcome) {
     match outcome.verdict {
       :won_by(:left) => @clicked_picks(:left) > @clicked_picks(:right)
       :won_by(:right) => @clicked_picks(:right) > @clicked_picks(:left)
-      :tied => @clicked_picks(:left) == @clicked_picks(:right) and @clicked.has(true)
-      :unclicked => not @clicked.has(true)
+      :tied => @clicked_picks(:left) == @clicked_picks(:right) and has_click
+      :unclicked => not has_click
     }
   }
 
@@ -219,7 +268,7 @@ fn Search.verdict(self) -> Verdict {
   (left, right) = (@credit(:left), @credit(:right))
   if left > right { return :won_by(:left) }
   if right > left { return :won_by(:right) }
-  if @clicked.has(true) { :tied } else { :unclicked }
+  if @clicked.has(true) or @is_pin_clicked() { :tied } else { :unclicked }
 }
 
 // How many of this side's picks in the credited places were clicked.

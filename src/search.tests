@@ -72,6 +72,52 @@ test "with no answer, there's no list" {
   expect search_of(:rivals(silence("old"), silence("new"))) fails :timed_out
 }
 
+// ## Pins
+
+fn pinned(left: Str, right: Str, limit: Limit = 5) -> Search {
+  Search(:rivals(answer("old", left), answer("new", right)), [:left, :right, :left], limit, "sale")
+}
+
+fn Search.verdict_with(take self, clicks: Str) -> Verdict? {
+  var search = self
+  for id in ranking(clicks) { search.click(id) }
+
+  search.outcome()?.verdict
+}
+
+test "a pin takes the first of the list's places, and the rounds begin below it" {
+  expect pinned("p q r", "n m l").results() == ranking("sale p n m q")
+  expect pinned("p q r", "n m l", 2).results() == ranking("sale p")
+  expect pinned("", "").results() == ranking("sale")
+}
+
+test "a click on the pin earns no credit, and the credited places begin below it" {
+  search = pinned("p q", "n m")
+  expect search.verdict_with("") == :unclicked
+  expect search.verdict_with("sale sale") == :tied
+  expect search.verdict_with("sale p") == :won_by(:left)
+  expect search.verdict_with("sale n") == :won_by(:right)
+  expect search.verdict_with("m") == :tied
+  expect pinned("", "").verdict_with("sale") == :tied
+}
+
+test "a ranker that returns the pinned result gets no pick, place or credit for it" {
+  search = pinned(each("sale p", "p sale sale"), each("n m", "n sale m"))
+  expect search.results() == ranking("sale p n m")
+  expect search.verdict_with("sale") == :tied
+  expect search.verdict_with("p") == :won_by(:left)
+  expect search.verdict_with("n") == :tied
+}
+
+test "a ranker that answers alone doesn't repeat the pinned result" {
+  only = answer("old", "p sale q r")
+  answers = each(Answers.alone(only), Answers.rivals(silence("new"), only))
+  search = Search(answers, [:left, :right], 3, "sale")
+  expect search.results() == ranking("sale p q") and search.verdict_with("sale") is none
+}
+
+// ## Clicks by position
+
 type FewIds = Int where 0 <= it < 8
 type Ids = List<FewIds> where it.size <= 100
 type ShortLimit = Int where 1 <= it <= 8
@@ -82,12 +128,14 @@ test "if people click by position alone, each ranker wins on as many of the coin
   left_ids: Ids,
   right_ids: Ids,
   limit: ShortLimit,
+  pinned_id: FewIds?,
   is_clicked: [Bool; 8],
 ) {
+  answers = Answers.rivals(answer("old", words(left_ids)), answer("new", words(right_ids)))
+  pin = pinned_id.map(id => ResultId("{id}"))
   verdicts = List.filled_by(16, tosses => {
     coins = List.filled_by(4, round => Side.all[(tosses >> round) & 1])
-    var search =
-      Search(:rivals(answer("old", words(left_ids)), answer("new", words(right_ids))), coins, limit)
+    var search = Search(answers, coins, limit, pin)
     for at, id in search.results() {
       if is_clicked[at] { search.click(id) }
     }

@@ -32,6 +32,10 @@ fn sample_search() -> Search {
   Search(:rivals(answer("a", "x y"), answer("b", "y x")), [:left], 2)
 }
 
+fn pinned_search() -> Search {
+  Search(:rivals(answer("a", "x y"), answer("b", "y x")), [:left, :left], 3, "sale")
+}
+
 test "a search stops taking clicks just as it falls due, whatever order the windows close in" {
   var saved = State {}
   saved.open_search("first", sample_search(), noon + 10_000h)
@@ -64,6 +68,7 @@ test "a loser isn't retired while the ranker that beat it is away" {
 // - "won", in which a beat b
 // - "lost", in which c beat a
 // - "alone", which counts for nobody
+// - "pinned", which is like "s" below a pin, with a click on that
 fn is_allowed(now: Moment = noon, make_edit: fn(edit State)) -> Bool {
   var before = state_with_whitewashes([("a", "b"), ("b", "c"), ("c", "a")])
   _ = before.retire_next(never_paused(["a"]))
@@ -76,6 +81,8 @@ fn is_allowed(now: Moment = noon, make_edit: fn(edit State)) -> Bool {
   )
   before.open_search("alone", Search(:alone(answer("a", "x")), [:left], 2), noon)
   for search_id in ["won", "lost", "alone"] { before.click(search_id, "x", noon - 1s) }
+  before.open_search("pinned", pinned_search(), noon)
+  before.click("pinned", "sale", noon - 1s)
 
   var after = copy before, tx = saved_state.fake_tx("", now)
   make_edit(edit after)
@@ -146,10 +153,12 @@ test "a search can't close early, or take a click late" {
   expect not is_allowed(saved => saved.click("won", "y", noon - 1ms))
 }
 
-test "an open search can't lose a click, or change its pickers, rivals, credit or window" {
+test "an open search can't lose a click, or change its pin, pickers, rivals, credit or window" {
   (a, b, c) = (answer("a", "x y"), answer("b", "x y"), answer("c", "x y"))
   reopened = each(
     ("won", sample_search(), noon),
+    ("pinned", pinned_search(), noon),
+    ("s", pinned_search(), noon),
     ("s", Search(:rivals(a, b), [:right], 2), noon),
     ("s", Search(:rivals(a, c), [:left], 2), noon),
     ("s", Search(:rivals(answer("a", "x"), b), [:left], 2), noon),
