@@ -72,6 +72,10 @@ pub fn answer_next_job(ranker: Str, results: Str) {
   expect post(ranker, "RANKED {id_in(receive(ranker))} {results}\n") == ""
 }
 
+pub fn search_line(limit: Int, pin: Str?) -> Text {
+  if pin is some(id) { "PINNED {id} {limit} shoes" } else { "SEARCH {limit} shoes" }
+}
+
 // Makes a search, with each of these rankers answering as given. Returns the reply.
 pub fn search(answers: [(Str, Str)], limit: Int = 4) -> Text {
   expect post("site", "SEARCH {limit} shoes\n") == ""

@@ -43,13 +43,13 @@ fn respond(request: FrontEndRequest, timing: Timing) -> Text {
 
   claim if succeeds {
     match request {
-      :search(_) => last run_search returned reply and result == reply
+      :search(query, pin) => last run_search(query, pin, _) returned reply and result == reply
       :click(search_id, id) => result == "OK\n" and save_click(search_id, id) returned _
     }
   }
 
   match request {
-    :search(query) => run_search(query, timing)
+    :search(query, pin) => run_search(query, pin, timing)
     :click(search_id, id) => {
       save_click(search_id, id)
       "OK\n"
@@ -65,7 +65,7 @@ fn save_click(search_id: Str, id: ResultId) {
   state.save((saved, tx) => saved.click(search_id, id, tx.now))
 }
 
-fn run_search(query: Query, timing: Timing) -> Text {
+fn run_search(query: Query, pin: ResultId?, timing: Timing) -> Text {
   // The reply is the id and the list, and nothing else.
   claim if succeeds {
     any Search.draw returned search {
@@ -75,10 +75,10 @@ fn run_search(query: Query, timing: Timing) -> Text {
     }
   }
 
-  // That list is drawn once, from what the rankers answered.
+  // That list is drawn once, from the pin and what the rankers answered.
   claim Search.draw.calls.size <= 1
-  claim before Search.draw(drafted, limit) {
-    limit == query.limit and last ask_rankers returned given and drafted == given
+  claim before Search.draw(drafted, limit, pinned) {
+    limit == query.limit and pinned == pin and last ask_rankers returned given and drafted == given
   }
 
   // The search that takes the clicks is the one that was drawn.
@@ -88,7 +88,7 @@ fn run_search(query: Query, timing: Timing) -> Text {
 
   answers = ask_rankers(query, timing.ranker_timeout)
   record_timeouts(answers.timed_out())
-  search = Search.draw(answers, query.limit)
+  search = Search.draw(answers, query.limit, pin)
   protocol.results_line(open_for_clicks(search, timing.click_window), search.results())
 }
 

@@ -15,7 +15,10 @@ pub type Greeting =
   | front_end(token: Text)
   | engineer(token: Text)
 
-pub type FrontEndRequest = search(Query) | click(search_id: Text, id: ResultId)
+pub type FrontEndRequest =
+  | search(query: Query, pin: ResultId?)
+  | click(search_id: Text, id: ResultId)
+
 pub type EngineerRequest = rankers | contests(RankerName) | standings | command(Command)
 
 pub data Ranked { job: JobId, ranking: Ranking }
@@ -32,13 +35,21 @@ pub fn parse_greeting(line: [u8]) -> Greeting? {
 pub fn parse_front_end_request(line: [u8]) -> FrontEndRequest? {
   (command, arguments) = (try line.utf8()).cut(' ')
   match command {
-    "SEARCH" => :search(try parse_query(try arguments))
+    "SEARCH" => :search(try parse_query(try arguments), none)
+    "PINNED" => parse_pinned(try arguments)
     "CLICK" => match (try arguments).words().list() {
       [search_id, id] => :click(search_id, try ResultId.of(id))
       else => none
     }
     else => none
   }
+}
+
+fn parse_pinned(arguments: Str) -> FrontEndRequest? {
+  (pin, rest) = arguments.cut(' ')
+  query = try parse_query(try rest)
+  if query.limit < 2 { return none }  // The limit counts the pin.
+  :search(query, try ResultId.of(pin))
 }
 
 fn parse_query(arguments: Str) -> Query? {

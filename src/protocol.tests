@@ -1,5 +1,5 @@
 test "a search has a limit from 1 to 100, and text" {
-  expect parse_front_end_request("SEARCH 1 a b") == :search(Query { limit: 1, text: "a b" })
+  expect parse_front_end_request("SEARCH 1 a b") == :search(Query { limit: 1, text: "a b" }, none)
   expect parse_front_end_request("SEARCH 100 {"q".repeat(4_096)}") is not none
 
   for arguments in [
@@ -35,7 +35,7 @@ test "a ranking has up to 100 results of up to 256 bytes" {
 test "no line makes a parser panic" (rest: List<u8>) {
   for command in [
     "", "RANKER t ", "SEARCH ", "SEARCH 5 ", "RANKED ", "RANKED 1 ", "CONTESTS ", "BASELINE ",
-    "PAUSE ", "RESUME ",
+    "PAUSE ", "RESUME ", "PINNED ", "PINNED a ", "PINNED a 5 ",
   ] {
     line = concat([command, rest])
     _ = (parse_greeting(line), parse_ranked(line))

@@ -78,17 +78,21 @@ spec fn first_ranking(answers: Answers) -> Ranking? {
 }
 
 // Tosses the coins and builds the list. It can't wait or log, so it gives no coin away by that.
-pub fn Search.draw(answers: Answers, limit: Limit) -> Search uses Random {
+pub fn Search.draw(answers: Answers, limit: Limit, pin: ResultId? = none) -> Search uses Random {
   // The list is built from these answers, and from coins that were tossed for this search.
-  claim before Search.new(drafted, coins, size) {
-    drafted == answers and size == limit and last toss_coins returned tossed and coins == tossed
+  claim before Search.new(drafted, coins, size, pinned) {
+    drafted == answers
+      and size == limit
+      and pinned == pin
+      and last toss_coins returned tossed
+      and coins == tossed
   }
 
   claim if succeeds {
     last Search.new returned search and identical(result, search)
   }
 
-  Search(answers, toss_coins(limit.ceil_div(2)), limit)
+  Search(answers, toss_coins(limit.ceil_div(2)), limit, pin)
 }
 
 // These have to be unpredictable, since a caller who knew them would know who picked what.

@@ -3,7 +3,7 @@
 import net
 import tasks
 import server/listener
-import ./clients { front_token, id_in, red_token }
+import ./clients { front_token, id_in, red_token, search_line }
 
 const never_woken = tasks.Notify.new()
 
@@ -84,9 +84,9 @@ pub fn Fleet.answer(edit self, worker: Str, job: Str, results: Str) {
 pub data Trip { jobs: Map<Text, Text>, reply: Text, delay: Duration }
 
 // Makes a search. Each of these workers that's asked answers as given, and none is a hang.
-pub fn Fleet.search(edit self, answers: [(Str, Str?)], limit: Int = 2) -> Trip {
+pub fn Fleet.search(edit self, answers: [(Str, Str?)], limit: Int = 2, pin: Str? = none) -> Trip {
   began = Clock.monotonic()
-  @site.send("SEARCH {limit} shoes")
+  @site.send(search_line(limit, pin))
   settle()
 
   var jobs = Map<Text, Text>()
