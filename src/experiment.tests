@@ -1,7 +1,7 @@
 // Runs generated experiments through the real main, beside a plain model of the spec.
 import server/scenarios { close, power_loss, start, wait }
 import ./clients {
-  click_window, connect, id_in, post, receive, report, results_in, send, with_relay,
+  click_window, connect, id_in, post, receive, report, results_in, search_line, send, with_relay,
 }
 
 with scenarios
@@ -11,6 +11,14 @@ table Ranker | results: Str {
   ash        | "ash-1 ash-2 ash-3"
   elm        | "elm-1 elm-2 elm-3"
   oak        | "oak-1"
+}
+
+// A front end may pin a result that a ranker returns too.
+table Pin  | id: Str {
+  unranked | "sale"
+  ash_best | "ash-1"
+  elm_last | "elm-3"
+  oak_only | "oak-1"
 }
 
 type Position = Int where 0 <= it < 4
@@ -28,6 +36,7 @@ table Command   | line: Str {
 
 type Action =
   | search(late: Ranker?, clicks: Clicks)
+  | pinned(pin: Pin, late: Ranker?, clicks: Clicks)
   | click(Age, Position)
   | command(Command)
   | close_windows
@@ -38,6 +47,7 @@ type Actions = List<Action> where it.size <= 12
 
 data ModelSearch {
   id: Text,
+  pin: Pin?,
   results: List<Text>,
   in_time: List<Ranker>,
   clicked: Set<Text> = Set(),
@@ -52,14 +62,19 @@ fn ModelSearch.click(edit self, position: Position) {
   if reply == "OK" { @clicked.add(id) }
 }
 
+// The results that this ranker could put below the pin.
+fn Ranker.offers(self, pin: Pin?) -> List<Str> { @results.words().filter(id => id != pin?.id) }
+
 fn ModelSearch.credit(self, ranker: Ranker) -> Int {
-  places = @in_time.map(asked => asked.results.words().count()).min() else panic("nobody answered")
-  @results.first_items(places).count(id => @clicked.has(id) and id.starts_with(ranker.name))
+  places = @in_time.map(asked => asked.offers(@pin).size).min() else panic("nobody answered")
+  below_pin = @results.filter(id => id != @pin?.id)
+  below_pin.first_items(places).count(id => @clicked.has(id) and id.starts_with(ranker.name))
 }
 
-// Makes a search. If `late` is asked, it answers only after the front end has had its reply.
-fn make_search(late: Ranker?) -> ModelSearch {
-  expect post("site", "SEARCH 4 shoes\n") == ""
+// Makes a search and its clicks. If `late` is asked, it answers only after the front end has had
+// its reply.
+fn make_search(pin: Pin?, late: Ranker?, clicks: Clicks) -> ModelSearch {
+  expect post("site", "{search_line(4, pin?.id)}\n") == ""
   var in_time = List<Ranker>(), late_answers = List<(Ranker, Text)>()
   for ranker in Ranker.all {
     job = receive(ranker.name, 10ms)
@@ -79,10 +94,18 @@ fn make_search(late: Ranker?) -> ModelSearch {
   if not late_answers.is_empty() { wait(5s) }  // If it has stalled, it's passed over until then.
 
   results: List<Text> = results_in(reply).words().map(id => copy id)
-  offered = in_time.map(ranker => ranker.results).join(" ").words().list()
+  var offered = in_time.flat_map(ranker => ranker.offers(pin))
+  if pin is some(pinned) {
+    expect results[0] == pinned.id
+    offered.push(pinned.id)
+  }
+
   expect Set.of(results).size == results.size and results.size == min(4, offered.size)
   expect results.all(id => offered.has(id))
-  ModelSearch { id: id_in(reply), results, in_time }
+  var search = ModelSearch { id: id_in(reply), pin, results, in_time }
+  for position in clicks { search.click(position) }
+
+  search
 }
 
 fn contests(model: [ModelSearch], ranker: Ranker) -> Text {
@@ -119,11 +142,8 @@ fn check_experiment(actions: [Action]) {
     var model = List<ModelSearch>()
     for action in actions {
       match action {
-        :search(late, clicks) => {
-          var search = make_search(late)
-          for position in clicks { search.click(position) }
-          model.push(search)
-        }
+        :search(late, clicks) => model.push(make_search(none, late, clicks))
+        :pinned(pin, late, clicks) => model.push(make_search(pin, late, clicks))
         :click(age, position) => if age < model.size { model[model.size - 1 - age].click(position) }
         :command(command) => { expect report(command.line) == "OK" }
         :close_windows => close_windows(edit model)
@@ -172,4 +192,9 @@ test "they agree when a command comes between a search's clicks" {
   }
 
   check_experiment(actions)
+}
+
+test "they agree for every pin, whichever place is clicked" {
+  pin = each(Pin.all)
+  check_experiment(List.filled_by(24, at => Action.pinned(pin, none, [at % 4])))
 }

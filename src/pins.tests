@@ -1,7 +1,9 @@
 // Runs the real main with a front end that pins results.
-import server/scenarios { kill, power_loss, start, wait }
+import tasks
+import server/scenarios { kill, move_clock, power_loss, start, wait, write_file }
 import ./clients {
-  connect, id_in, quick_window, receive, report, results_in, send_last, with_quick_relay,
+  connect, front_token, id_in, quick_window, receive, report, results_in, send, send_last,
+  with_quick_relay,
 }
 import ./sockets { Fleet }
 
@@ -71,6 +73,20 @@ test "credit begins below the pin, and a click on the pin alone is a tie" {
   })
 }
 
+test "clicks on a pin and on the picks may arrive at once" {
+  with_quick_relay(() => {
+    var fleet = Fleet(["prod", "new"])
+    ids = List.filled_by(2, _ => id_in(fleet.search(both_answer, 5, "sale").reply))
+    clicks = ["{ids[0]} sale", "{ids[0]} n", "{ids[1]} sale", "{ids[1]} sale"]
+    for at in 0..4 { expect send("site-{at}", "FRONTEND {front_token}") == "OK" }
+
+    replies =
+      simulate(only: [], () => tasks.map_index(4, at => send("site-{at}", "CLICK {clicks[at]}")))
+    expect replies.all(reply => reply == "OK")
+    expect final_contests() == "OK 1\nprod wins=1 losses=0 ties=1 unclicked=0"
+  })
+}
+
 test "a pin and its click survive a crash" {
   with_quick_relay(() => {
     var fleet = Fleet(["prod", "new"])
@@ -134,5 +150,25 @@ test "a ranker wins nothing by returning the pinned result, though that counts a
     click(edit fleet, reply, "n")
     expect final_contests() == "OK 1\nprod wins=0 losses=49 ties=50 unclicked=0"
     expect fleet.receive("new") == "ERR retired"
+  })
+}
+
+// The last relay without pins wrote these, with "new" paused. Four searches that `both_answer` are
+// open until 2037. One has a click on `n`, and another on `m`.
+const layout_before_pins = embed "layout_before_pins/"
+const unclicked_id = "06648c6d70d899be06b3822c6d9ff47c"
+
+test "data from before pins keeps its pause, and its open searches count as they would have" {
+  with_quick_relay(() => {
+    kill()
+    for (name, contents) in layout_before_pins { write_file("data/{name}", contents) }
+    start([])
+    expect report("RANKERS")
+      == "OK 2\nnew workers=0 timeouts=0 paused\nprod workers=0 timeouts=0 active"
+
+    var fleet = Fleet([])
+    expect fleet.site.request("CLICK {unclicked_id} p") == "OK"
+    move_clock(100_000h)
+    expect final_contests() == "OK 1\nprod wins=1 losses=1 ties=1 unclicked=1"
   })
 }

@@ -146,6 +146,9 @@ fn run_experiment() {
   (left, right) = (longest_ranking("l"), longest_ranking("r"))
   with_rankers([("l".repeat(64), left), ("r".repeat(64), right)], () => {
     search_and_click("SEARCH 100 {"q".repeat(4_096)}", 2, 100, left.first_bytes(256))
+    for pin in ["s".repeat(256), left.first_bytes(256)] {
+      search_and_click("PINNED {pin} 100 {"q".repeat(4_096)}", 2, 100, pin)
+    }
   })
 
   stop_relay(relay)
@@ -156,6 +159,7 @@ fn fill_memory() {
   ranking = longest_ranking("f")
   with_rankers([("filler", ranking)], () => {
     var site = Client("FRONTEND {front_token}"), ids = List<Text>()
+    pinned = site.request("PINNED sale 100 shoes")
     for _ in 0..2_500 {
       reply = site.request("SEARCH 100 shoes")
       ids.push(reply.words().get(1) else panic("the reply has no id"))
@@ -164,6 +168,7 @@ fn fill_memory() {
 
     expect_same(ids[ids.size - 1], "-")
     expect_same(site.request("CLICK {ids[0]} {ranking.first_bytes(256)}"), "OK")
+    expect_same(site.request("CLICK {pinned.words().list()[1]} sale"), "OK")
 
     give_command("PAUSE filler")
     expect_same(site.request("SEARCH 100 shoes"), "ERR no_rankers")

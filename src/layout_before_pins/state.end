@@ -1,0 +1,2 @@
+
+3887417907 2997 13 2 1911
