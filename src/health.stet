@@ -27,11 +27,19 @@ pub fn Health.new() -> Health { Health {} }
 pub fn Health.record_answer(edit self, ranking: Ranking, stint: Stint) {
   claim (@answering_in is not none) == (ranking.size >= 1) and not @is_stalled()
 
+  // A job can make its worker answering only in its own stint, and a good answer sets none back.
+  claim if @answering_in is some(latest) {
+    (latest == stint or latest == old @answering_in)
+      and latest >= max(stint, (old @answering_in) else 0)
+  }
+
   @answering_in = if ranking.is_empty() { none } else { max(stint, @answering_in else stint) }
   @timeouts_in_a_row = 0
 }
 
 pub fn Health.record_timeout(edit self, now: MonotonicTime) {
+  claim @answering_in is none
+
   @answering_in = none
   @timeouts_in_a_row += 1
   @last_timeout = now

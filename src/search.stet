@@ -9,9 +9,19 @@ import ./terms { Limit, max_results, RankerName, Ranking, ResultId }
 pub data Answer { ranker: RankerName, ranking: Ranking? }
 
 fn Answer.without(self, id: ResultId) -> Answer {
+  claim result.is_without(self, id)
+
   Answer {
     ranker: @ranker,
     ranking: @ranking.map(ranking => Ranking(ranking.filter(other => other != id))),
+  }
+}
+
+// Whether this is the whole answer, in its order, apart from that result.
+spec fn Answer.is_without(self, whole: Answer, id: ResultId) -> Bool {
+  @ranker == whole.ranker and match (@ranking, whole.ranking) {
+    (some(kept), some(all)) => kept == all.filter(other => other != id)
+    (kept, all) => kept is none and all is none
   }
 }
 
@@ -28,6 +38,13 @@ pub fn Answers.timed_out(self) -> List<RankerName> {
 }
 
 fn Answers.without(self, id: ResultId) -> Answers {
+  claim match self {
+    :alone(only) => result is :alone(kept) and kept.is_without(only, id)
+    :rivals(left, right) => result is :rivals(left_kept, right_kept)
+      and left_kept.is_without(left, id)
+      and right_kept.is_without(right, id)
+  }
+
   match self {
     :alone(only) => :alone(only.without(id))
     :rivals(left, right) => :rivals(left.without(id), right.without(id))
@@ -109,12 +126,37 @@ fn toss_coins(rounds: Size) -> List<Side> {
 pub fn Search.new(answers: Answers, coins: [Side], limit: Limit, pin: ResultId? = none) -> Search {
   require limit <= 2 * coins.size
 
+  // A pin has no say in whether there's a list, or in whom it counts for.
+  claim succeeds == (in_time(answers) > 0)
+  claim if succeeds { (result.outcome() is not none) == (in_time(answers) == 2) }
+  claim if succeeds and result.outcome() is some(outcome) and answers is :rivals(left, right) {
+    outcome.rivals == Rivals { left: left.ranker, right: right.ranker }
+  }
+
+  // The pinned result is first, and the limit counts it.
+  claim if succeeds and pin is not none { result.results().first() == pin }
+  claim if succeeds { result.results().size <= limit }
+
+  // Below it is a search of the other results, so `drafted`'s claims hold there.
+  claim if succeeds {
+    if pin is some(id) {
+      result.pin == Pin { id, is_clicked: false }
+        and result.has_draft_of(Search.drafted(answers.without(id), coins, limit - 1))
+    } else {
+      result.pin is none and result.has_draft_of(Search.drafted(answers, coins, limit))
+    }
+  }
+
   id = pin else return Search.drafted(answers, coins, limit)
 
   // A ranker may have returned the pinned result too. It can't pick that, so it's left out before
   // the credited places are counted.
   below = Search.drafted(answers.without(id), coins, limit - 1)
   Search { ..below, pin: Pin { id, is_clicked: false } }
+}
+
+spec fn Search.has_draft_of(self, other: Search) -> Bool {
+  @picks == other.picks and @clicked == other.clicked and @credited_places == other.credited_places
 }
 
 fn Search.drafted(answers: Answers, coins: [Side], limit: Size) -> Search {
@@ -208,6 +250,18 @@ pub fn Search.click(edit self, id: ResultId) {
     if pick.id == id and (old @clicked)[at] { identical(self, old self) }
   }
 
+  // So is one on the pinned result, which earns neither ranker any credit.
+  claim @pin?.id == (old @pin)?.id
+  claim @pin?.is_clicked == if @pin?.id == id { true } else { (old @pin)?.is_clicked }
+  claim if @pin?.id == id {
+    every side: Side { @clicked_picks(side) == (old self).clicked_picks(side) }
+  }
+
+  // It makes no winner and unmakes none, and as the only click it makes a tie.
+  claim if @pin?.id == id and (old self).outcome() is some(earlier) {
+    @outcome()?.verdict == if earlier.verdict is :unclicked { :tied } else { earlier.verdict }
+  }
+
   // No click changes whom a search counts for.
   claim @outcome()?.rivals == (old self).outcome()?.rivals
 
@@ -293,13 +347,14 @@ pub proof fn position_favors_neither(
   answers: Answers,
   coins: [Side],
   limit: Limit,
+  pin: ResultId?,
   one: Search,
   turned: Search,
   side: Side,
 ) {
   require limit <= 2 * coins.size and in_time(answers) == 2
-  require one.keeps(Search(answers, coins, limit))
-  require turned.keeps(Search(answers, coins.map(coin => coin.other()), limit))
+  require one.keeps(Search(answers, coins, limit, pin))
+  require turned.keeps(Search(answers, coins.map(coin => coin.other()), limit, pin))
   require every at in 0..min(one.picks.size, turned.picks.size) {
     one.clicked[at] == turned.clicked[at]
   }
@@ -307,18 +362,24 @@ pub proof fn position_favors_neither(
   claim (one.outcome()?.verdict == :won_by(side))
     == (turned.outcome()?.verdict == :won_by(side.other()))
 
+  (offered, size) = if pin is some(id) {
+    (answers.without(id), limit - 1)
+  } else {
+    (answers, limit)
+  }
+
   :rivals(Answer { ranking: some(left), .. }, Answer { ranking: some(right), .. }) =
-    answers else return
+    offered else return
 
   // Each list follows its own coins in the credited places, so every one of them changes sides.
-  places = min(draft.fair_places(left, right), limit)
+  places = min(draft.fair_places(left, right), size)
   prove every at in 0..places {
     at < one.picks.size
       and at < turned.picks.size
       and turned.picks[at].side == one.picks[at].side.other()
   } by {
-    draft.fair_place_follows_coins(left, right, coins, limit, at)
-    draft.fair_place_follows_coins(left, right, coins.map(coin => coin.other()), limit, at)
+    draft.fair_place_follows_coins(left, right, coins, size, at)
+    draft.fair_place_follows_coins(left, right, coins.map(coin => coin.other()), size, at)
   }
 
   prove min(one.picks.size, one.credited_places) == places

@@ -69,6 +69,20 @@ pub State is saved_state.Stored {
     kept_teams = tx.keeps_rule("a ranker stays with its team", teams_are_fixed)
     proved require kept_teams
 
+    stints_follow_pauses = after.rankers.all_changes(
+      before.rankers,
+      (_, earlier, later) => match (earlier, later) {
+        (some(was), some(now)) => if was.is_paused and not now.is_paused {
+          now.stint > was.stint
+        } else {
+          now.stint == was.stint
+        }
+        else => true
+      },
+    )
+    kept_stints = tx.keeps_rule("a new stint begins just when a pause ends", stints_follow_pauses)
+    proved require kept_stints
+
     clicks_are_kept = after.searches.all_changes(
       before.searches,
       (_, earlier, later) => match (earlier, later) {
@@ -232,6 +246,7 @@ pub fn State.record_timeouts(edit self, names: [RankerName]) {
       @rankers.row(other)?.team == (old @rankers).row(other)?.team
         and @rankers.row(other)?.retired_by == (old @rankers).row(other)?.retired_by
         and @rankers.row(other)?.is_paused == (old @rankers).row(other)?.is_paused
+        and @rankers.row(other)?.stint == (old @rankers).row(other)?.stint
     }
 
     @update_ranker(name, ranker => { ranker.timeouts += 1 })
@@ -293,6 +308,14 @@ pub fn State.apply(edit self, command: Command) {
     :no_baseline => identical(@rankers, old @rankers)
     :pause(name) | :resume(name) =>
       @rankers.differs_only_at(old @rankers, name) and @baseline == old @baseline
+  }
+
+  // A ranker that it brings back from a pause can retire nobody by any answer so far.
+  claim every winner: RankerName, loser: RankerName, answering: List<Answering> {
+    if (old @rankers).row(winner)?.is_paused == true
+        and answering.all(one => one.stint <= (old self).stint(one.ranker)) {
+      not @is_defeat(loser, winner, answering)
+    }
   }
 
   // `undoes` misses nothing.
