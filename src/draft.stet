@@ -41,8 +41,10 @@ pub fn interleave(left: [ResultId], right: [ResultId], coins: [Side], limit: Siz
 
   var picks = List<Pick>(), left_rank: Size = 0, right_rank: Size = 0
   while picks.size < limit {
-    // Whatever a ranker has passed over is already in the list.
+    // Whatever the left ranker has passed over is already in the list.
     invariant left_rank <= left.size and is_used_up(left[..left_rank], picks)
+
+    // The same goes for the right one.
     invariant right_rank <= right.size and is_used_up(right[..right_rank], picks)
 
     invariant every at in 0..picks.size {
@@ -108,6 +110,8 @@ pub proof fn fair_place_follows_coins(
   picks = interleave(left, right, coins, limit)
   earlier = picks[..min(at, picks.size)]
   outlasts(left, earlier)
+
+  // With both, each ranker still has a result left, so the coin decides.
   outlasts(right, earlier)
 }
 
