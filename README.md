@@ -64,6 +64,10 @@ Once the click window has closed:
   connection, it sends `CLICK id result`. A connection does one request at a time, so open several.
   The id is `-` if the search couldn't be saved, as when the disk or memory is full. Its results
   are good, but it takes no clicks.
+- **To show one result first,** a front end sends `PINNED result limit text` in place of `SEARCH`.
+  That one list begins with the result, and the limit, which counts it, is from 2 to 100. Rankers
+  get the usual job with the limit as it was given, and fill the places below. If their answers are
+  empty the list is the pinned result alone, but with no answer the search is refused as usual.
 - **An engineer** sends `RANKERS`, `CONTESTS name` or `STANDINGS`, and gets `OK n` and then n rows.
   In `RANKERS`, a row ends with `active`, `baseline`, `paused` or `retired_by=name`. Engineers also
   send the commands in the next section.
@@ -100,7 +104,9 @@ at once, on the tallies that it already has.
 
 **A paused ranker** is sent no new search, even if that leaves nobody to ask. It retires nobody, and
 isn't retired. Its workers stay connected and more may sign in, and the searches that it was given
-finish and count as usual.
+finish and count as usual. Once `RESUME` or `BASELINE` ends the pause, it retires nobody until it has
+answered a new search in time, with at least one result. It can be retired at once, and its workers'
+stalls stay as they were.
 
 **`STANDINGS`** gives every other ranker's whole tally against the baseline, or `ERR no_baseline`:
 
@@ -119,6 +125,9 @@ uses, and `worse` if that ranker is clearly losing to the baseline.
 different results in the answer that has fewer. A click on a later place still gets `OK`, and a
 search whose clicks are all there is a tie. So finding more results than a rival earns nothing by
 itself, even if they're good, and an empty answer neither wins nor loses.
+
+With a pin, those N places begin below it, and N leaves out the pinned result if a ranker returned
+it. A click on the pinned result gets `OK` and earns nothing, so by itself it makes a tie.
 
 **Traffic.** A pair of connected rankers meets in proportion to its weight. That's highest for a new
 or level contest, and falls toward a tenth of that as the wins settle at 65 to 35 or wider.
@@ -140,16 +149,19 @@ would get there less than once in 1,000 contests, however long they ran. That ta
 about 220 to 330, or about 4,760 to 5,240. The odds suppose that searches are independent.
 
 The winner also has to be answering: for at least one of its connected workers, the job that ended
-last was answered in time, with at least one result. Until then the loser stays active, and the
-tallies go on. That's only checked when the retirement is decided. It stands if the winner hangs or
-leaves afterwards, or has hung with no job timed out yet, even if that leaves no ranker that works.
+last was answered in time, with at least one result. Jobs from before a pause can't make it so. Until
+then the loser stays active, and the tallies go on. That's only checked when the retirement is
+decided. It stands if the winner hangs or leaves afterwards, or has hung with no job timed out yet,
+even if that leaves no ranker that works.
 
 ## What's proved
 
 A proof covers the calls that return, and takes the store and the random numbers on trust.
 
 **The list**
-- No result appears twice.
+- No result appears twice, even if a ranker returns the one that's pinned.
+- A pinned result is first, and the limit counts it. The rest of the list is drafted from the
+  rankers' other results, as follows.
 - Neither ranker gets more than one pick ahead while both have results left, and until one runs out
   the coin says who opens each round. Each pick is its ranker's best unused result, and a list is
   short only if both ran out. If just one ranker answered, the list is its own.
@@ -168,6 +180,8 @@ A proof covers the calls that return, and takes the store and the random numbers
 - A click gets `OK` only once the store has saved it, and repeating it changes nothing.
 - No change to the saved data loses an open search's clicks, alters its list, its credited places,
   its rivals or its window, adds a click after the window, or closes the search before then.
+- A click on a pinned result earns neither ranker any credit, and never changes who wins. As a
+  search's only click, it makes a tie.
 - The ranker with more of its picks clicked in the first N places wins. Equal numbers tie, unless
   nothing at all was clicked. Nobody wins without a click there on a result that they returned and
   picked.
@@ -197,8 +211,10 @@ A proof covers the calls that return, and takes the store and the random numbers
   unclicked searches make no difference.
 - No change retires a ranker unless it's active, and clearly losing to an active rival. None brings
   one back without making it the baseline, or moves a name to another team.
-- The referee retires a ranker only for a winner that's in its latest list of answering rankers, and
-  its search for such a loser misses none. Keeping that list right is only tested.
+- Every change that ends a ranker's pause begins a new *stint* for it, and no other change does.
+- The referee retires a ranker only for a winner that its latest list shows as answering in its present
+  stint, and its search for such a loser misses none. So no answer from an earlier stint retires
+  anybody. Marking each job with its stint, and keeping that list right, are only tested.
 
 **Engineers' commands**
 - No change retires or pauses the baseline.
@@ -218,6 +234,6 @@ relay, so these checks also guard data that was saved earlier.
 
 **Only tested:** everything else. That includes the protocol and sign-in, that valid searches are
 answered, the odds of a wrong retirement (over the first 5,000 decided searches), and that confirmed
-clicks survive crashes and races. Generated experiments with three rankers, late answers, commands and
-power failures are compared with a plain model. So is when a loser is retired, as workers hang,
-recover and leave, and who gets each search, as engineers also pause rankers and move the baseline.
+clicks survive crashes and races. Generated experiments with three rankers, pins, late answers,
+commands and power failures are compared with a plain model. So is when a loser is retired, as workers
+hang, recover and leave and rankers are paused, and who gets each search, as the baseline moves too.
