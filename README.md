@@ -156,7 +156,9 @@ even if that leaves no ranker that works.
 
 ## What's proved
 
-A proof covers the calls that return, and takes the store and the random numbers on trust.
+The proofs take the store and the random numbers on trust, and don't rule out a panic or a hang.
+Reading each request from its line, and writing each reply as one, are only tested. A *change* below is
+any one update of the saved data.
 
 **The list**
 - No result appears twice, even if a ranker returns the one that's pinned.
@@ -178,32 +180,36 @@ A proof covers the calls that return, and takes the store and the random numbers
 **Clicks**
 - A reply has an id only once the store has saved that list under it, with who picked what.
 - A click gets `OK` only once the store has saved it, and repeating it changes nothing.
-- No change to the saved data loses an open search's clicks, alters its list, its credited places,
-  its rivals or its window, adds a click after the window, or closes the search before then.
+- No change loses an open search's clicks, or alters its list, its credited places, its rivals or its
+  window.
+- No change adds a click after the window, or closes the search before then. That the window lasts as
+  long as `--click-window` says is only tested.
 - A click on a pinned result earns neither ranker any credit, and never changes who wins. As a
   search's only click, it makes a tie.
-- The ranker with more of its picks clicked in the first N places wins. Equal numbers tie, unless
-  nothing at all was clicked. Nobody wins without a click there on a result that they returned and
-  picked.
+- The ranker with more of its picks clicked in the credited places wins (see Credit, above). Equal
+  numbers tie, unless nothing at all was clicked. Nobody wins without a click there on a result that
+  they returned and picked.
 - If the same places are clicked, turning every coin over swaps the winner, whatever the rankers
   answered. So if people click by position alone, each is as likely to win as the other.
 - A saved search counts exactly when it has both rankers' answers, and no click changes that.
   Collecting the answers, and deciding that one is late, are only tested.
 
-**Tallies**
-- Every change to the saved data adds to the tallies just the searches that it closes and that
-  count, each once, for its own pair and with its own verdict. One ranker's wins are always its
-  rival's losses. That the referee gets round to closing each search is only tested.
+**Tallies and traffic**
+- Every change that closes a search tallies it once, if it counts, for its own pair and with its own
+  verdict. Nothing else moves a tally, and one ranker's wins are always its rival's losses. That each
+  search does get closed is only tested.
 - Of two contests with as many decided searches, the closer never weighs less, and none weighs under
   a tenth of a level one. One that stands at two to one or wider, over 100 or more decided searches,
-  weighs at most half. A draw gives two different contenders. That it follows the weights is only
-  tested.
+  weighs at most half. The two rankers that are drawn for a search are different. That the draw
+  follows the weights is only tested.
 
-**Stalls**
-- While an active ranker has a worker that isn't stalled, the workers that are chosen for a search
-  include such a one, and none that's passed over. Stalls never leave a search with nobody to ask.
-- Judging which workers are stalled or passed over, listing the connected rankers, taking turns and
-  sending the jobs to those that were chosen are only tested.
+**Who gets a search**
+- No paused or retired ranker is chosen. The baseline is, if it has a worker that isn't passed over.
+- While an active ranker has a worker that isn't stalled, at least one such worker is chosen, and none
+  that's passed over. Stalls never leave a search with nobody to ask.
+- The choice itself is proved, and so is reading the baseline and the active rankers from the saved
+  data. Passing them on to the choice, judging who's connected or stalled, taking turns and sending the
+  jobs are only tested.
 
 **Retirement**
 - A ranker isn't judged to be clearly losing until it's at least 40 wins and 3.8 standard deviations
@@ -211,29 +217,28 @@ A proof covers the calls that return, and takes the store and the random numbers
   unclicked searches make no difference.
 - No change retires a ranker unless it's active, and clearly losing to an active rival. None brings
   one back without making it the baseline, or moves a name to another team.
-- Every change that ends a ranker's pause begins a new *stint* for it, and no other change does.
-- The referee retires a ranker only for a winner that its latest list shows as answering in its present
-  stint, and its search for such a loser misses none. So no answer from an earlier stint retires
-  anybody. Marking each job with its stint, and keeping that list right, are only tested.
+- A winner retires a rival only if it's on record as answering, by a job sent since its last pause
+  ended. Keeping that record right, including which jobs came after the pause, is only tested.
+- Every change that ends a ranker's pause voids its earlier answers, and no other change does.
+- Looking for a ranker that's due to retire misses none. That it's then retired is only tested.
 
 **Engineers' commands**
 - No change retires or pauses the baseline.
-- A search's workers are chosen by the saved data that it last read. None is a paused or retired
-  ranker's, and one is the baseline's, if it has a worker that isn't passed over.
 - The change that's saved for a command does what it says, and is refused only for the reasons above.
   It changes no tally, loses no click, and doesn't pause, resume or bring back any other ranker.
 - A command succeeds only once the store has saved it, or if the saved data already agrees with it.
-  Its reply, that no unconfirmed command can then undo it, and that only a command ends a pause or
-  moves the baseline, are only tested.
-- A verdict follows the test that retirement uses, and stays `undecided` within 40 wins. That each row
-  of the standings shows the right tally is only tested.
+  It's only tested that an earlier command whose save failed can't undo it later, and that nothing but
+  a command ends a pause or moves the baseline.
+- A verdict in `STANDINGS` follows the test that retirement uses, and is `undecided` while the gap is
+  under 40 wins. That each row shows the right tally is only tested.
 
 **Also checked on every change,** which isn't saved if the check fails: the rules above that say "no
 change" or "every change", and that wins and losses agree. Some of their proofs start from an empty
 relay, so these checks also guard data that was saved earlier.
 
-**Only tested:** everything else. That includes the protocol and sign-in, that valid searches are
-answered, the odds of a wrong retirement (over the first 5,000 decided searches), and that confirmed
-clicks survive crashes and races. Generated experiments with three rankers, pins, late answers,
-commands and power failures are compared with a plain model. So is when a loser is retired, as workers
-hang, recover and leave and rankers are paused, and who gets each search, as the baseline moves too.
+**Only tested:** everything else. That includes sign-in, that valid searches, clicks and commands are
+accepted, the odds of a wrong retirement (over the first 5,000 decided searches), and that confirmed
+clicks survive crashes and races. Generated experiments compare three things with a plain model:
+- the tallies, with three rankers, pins, late answers, commands and power failures
+- when a loser is retired, as workers hang, recover and leave, and rankers are paused
+- who gets each search, as all that happens and the baseline moves too
