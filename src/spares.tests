@@ -1,0 +1,90 @@
+// Runs the real main with a ranker that answers alone, and workers that stall and recover.
+import tasks
+import server/scenarios
+import ./clients { front_token, id_in, red_token, results_in, with_quick_relay }
+import ./sockets { Client }
+
+with scenarios
+
+// ## Freezes under steady traffic
+
+const job_time = 10ms
+
+// `begins` is measured from the first search.
+data Freeze { worker: Size, begins: Duration, lasts: Duration }
+
+// A search arrives after every `gap`, and its text is how many milliseconds in that is.
+data Traffic { workers: Size, gap: Duration, lasts: Duration, freezes: List<Freeze> }
+
+// Each of these keeps the arrival time of a search.
+type SteadyWorker { client: Client, last_asked: Duration = 0s }
+type Site { client: Client, last_timed_out: Duration = 0s }
+
+fn sleep_until(time: MonotonicTime) { _ = Timer.sleep(time - Clock.monotonic()) }
+
+// It does its jobs in order, and after a freeze it goes on where it was.
+fn SteadyWorker.work(edit self, freezes: [Freeze], began: MonotonicTime) {
+  loop {
+    line = @client.receive()
+    @last_asked = Duration.from_ms(line.words().last()?.to_int() else panic("it has no time"))
+    _ = Timer.sleep(job_time)
+    for freeze in freezes.sorted_by(one => one.begins) {
+      thaw = began + freeze.begins + freeze.lasts
+      if began + freeze.begins <= Clock.monotonic() < thaw { sleep_until(thaw) }
+    }
+
+    @client.send("RANKED {id_in(line)} p q")
+  }
+}
+
+fn Site.search(edit self, arrival: Duration) {
+  reply = @client.request("SEARCH 2 {arrival.ms()}")
+  if reply == "ERR timed_out" {
+    @last_timed_out = arrival
+  } else {
+    expect results_in(reply) == "p q"
+  }
+}
+
+// From `recovered` on, every search has to get its list, and every worker has to be sent some.
+fn Traffic.expect_recovery_by(self, recovered: Duration) {
+  with_quick_relay(() => {
+    var workers =
+      List.filled_by(@workers, _ => { SteadyWorker { client: Client("RANKER {red_token} prod") } })
+
+    // With this many, a search that times out doesn't hold up its connection's next one.
+    site_count = 300 / @gap.ms()
+    var sites = List.filled_by(site_count, _ => Site { client: Client("FRONTEND {front_token}") })
+
+    began = Clock.monotonic()
+    tasks.cancel_when_with(
+      edit workers,
+      () => tasks.each(edit sites, (first, site) => {
+        var arrival = @gap * first
+        while arrival < @lasts {
+          sleep_until(began + arrival)
+          site.search(arrival)
+          arrival += @gap * site_count
+        }
+      }),
+      lent => tasks.each(edit lent, (at, worker) => {
+        worker.work(@freezes.filter(freeze => freeze.worker == at), began) catch _ {
+          expect tasks.is_canceled()
+        }
+      }),
+    )
+
+    for site in sites { expect site.last_timed_out < recovered }
+    for worker in workers { expect worker.last_asked >= recovered }
+  })
+}
+
+test "a lone ranker recovers within seconds after two of its four workers freeze" {
+  freezes = [0, 1].map(worker => Freeze { worker, begins: 1s, lasts: 800ms })
+  Traffic { workers: 4, gap: 4ms, lasts: 8s, freezes }.expect_recovery_by(4s)
+}
+
+test "it does when the two freezes are five seconds apart" {
+  freezes = [0, 1].map(worker => Freeze { worker, begins: 1s + 5s * worker, lasts: 800ms })
+  Traffic { workers: 4, gap: 4ms, lasts: 11s, freezes }.expect_recovery_by(9s)
+}
