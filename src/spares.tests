@@ -8,13 +8,17 @@ with scenarios
 
 // ## Freezes under steady traffic
 
-const job_time = 10ms
-
 // `begins` is measured from the first search.
 data Freeze { worker: Size, begins: Duration, lasts: Duration }
 
 // A search arrives after every `gap`, and its text is how many milliseconds in that is.
-data Traffic { workers: Size, gap: Duration, lasts: Duration, freezes: List<Freeze> }
+data Traffic {
+  workers: Size,
+  job_time: Duration,
+  gap: Duration,
+  lasts: Duration,
+  freezes: List<Freeze>,
+}
 
 // Each of these keeps the arrival time of a search.
 type SteadyWorker { client: Client, last_asked: Duration = 0s }
@@ -23,7 +27,7 @@ type Site { client: Client, last_timed_out: Duration = 0s }
 fn sleep_until(time: MonotonicTime) { _ = Timer.sleep(time - Clock.monotonic()) }
 
 // It does its jobs in order, and after a freeze it goes on where it was.
-fn SteadyWorker.work(edit self, freezes: [Freeze], began: MonotonicTime) {
+fn SteadyWorker.work(edit self, job_time: Duration, freezes: [Freeze], began: MonotonicTime) {
   loop {
     line = @client.receive()
     @last_asked = Duration.from_ms(line.words().last()?.to_int() else panic("it has no time"))
@@ -53,7 +57,7 @@ fn Traffic.expect_recovery_by(self, recovered: Duration) {
       List.filled_by(@workers, _ => { SteadyWorker { client: Client("RANKER {red_token} prod") } })
 
     // With this many, a search that times out doesn't hold up its connection's next one.
-    site_count = 300 / @gap.ms()
+    site_count = 300.ceil_div(@gap.ms())
     var sites = List.filled_by(site_count, _ => Site { client: Client("FRONTEND {front_token}") })
 
     began = Clock.monotonic()
@@ -68,7 +72,7 @@ fn Traffic.expect_recovery_by(self, recovered: Duration) {
         }
       }),
       lent => tasks.each(edit lent, (at, worker) => {
-        worker.work(@freezes.filter(freeze => freeze.worker == at), began) catch _ {
+        worker.work(@job_time, @freezes.filter(freeze => freeze.worker == at), began) catch _ {
           expect tasks.is_canceled()
         }
       }),
@@ -81,10 +85,28 @@ fn Traffic.expect_recovery_by(self, recovered: Duration) {
 
 test "a lone ranker recovers within seconds after two of its four workers freeze" {
   freezes = [0, 1].map(worker => Freeze { worker, begins: 1s, lasts: 800ms })
-  Traffic { workers: 4, gap: 4ms, lasts: 8s, freezes }.expect_recovery_by(4s)
+  Traffic { workers: 4, job_time: 10ms, gap: 4ms, lasts: 8s, freezes }.expect_recovery_by(4s)
 }
 
 test "it does when the two freezes are five seconds apart" {
   freezes = [0, 1].map(worker => Freeze { worker, begins: 1s + 5s * worker, lasts: 800ms })
-  Traffic { workers: 4, gap: 4ms, lasts: 11s, freezes }.expect_recovery_by(9s)
+  Traffic { workers: 4, job_time: 10ms, gap: 4ms, lasts: 11s, freezes }.expect_recovery_by(9s)
+}
+
+type WorkerCount = Int where 2 <= it <= 5
+type Tenths = Int where 0 <= it <= 10
+type Freezes = List<(u8, Tenths, Tenths)> where it.size <= 5
+
+// The traffic takes two thirds of the workers' time, and every freeze is over within 2.5 s.
+test "whichever workers freeze, a ranker that can keep up is soon using them all, and failing nothing" (
+  workers: WorkerCount,
+  drawn: Freezes,
+) {
+  freezes = drawn.map(((worker, begins, lasts)) => {
+    Freeze { worker: Int(worker) % workers, begins: 100ms * begins, lasts: 500ms + 100ms * lasts }
+  })
+
+  Traffic { workers, job_time: 40ms, gap: 60ms / workers, lasts: 6s, freezes }.expect_recovery_by(
+    5s
+  )
 }
