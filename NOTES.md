@@ -1,6 +1,10 @@
 # Notes
 
 ## Open questions
+- **May a job wait behind a spare?** A spare mustn't delay a list, but searches are given out just as
+  they would be without spares. So a worker that holds one can still be given a job, if its whole ranker
+  is stalled or a rival has come back. The relay never waits for the spare, but a worker that does its
+  work in order will finish that first.
 - **What if a ranker returns the pinned result itself?** The ticket for `PINNED` doesn't say. Here
   it's left out of that answer, both for the picks (rule 1) and for counting the places that earn
   credit (rule 9). So with `sale` pinned, `sale p` against `n m` credits one place, and not two.
@@ -26,6 +30,7 @@
 14. A pinned result is first in its list, and a click on it earns neither ranker any credit.
 15. A ranker that's back from a pause retires nobody until it has answered a new search in time, with
     at least one result.
+16. A spare never changes or delays a list, moves a tally, or makes a ranker answering.
 
 ## Other rules
 - If one ranker times out, the caller gets the other's list. If both do, it gets `ERR timed_out`.
@@ -33,7 +38,11 @@
 - If both of a search's turns fall to stalled workers, one gives way to an unstalled worker of its
   ranker, and keeps its place in line. Two rankers with only stalled workers don't meet, unless every
   active ranker's workers are stalled.
-- A worker that has jobs waiting to be written, and reads nothing for a minute, is disconnected.
+- A spare doesn't make its worker busier than another, or move it in line. It's written after any jobs
+  that are waiting, and not at all if its time has run out. Neither a shutdown nor a retirement waits
+  for its answer.
+- A worker that has jobs or a spare waiting to be written, and reads nothing for a minute, is
+  disconnected.
 - The timeout includes the relay's own delays, so an overloaded relay can add to a prompt ranker's
   timeouts, and stall its workers.
 - While the relay shuts down, no timeouts are added to a ranker's count. Idle workers are

@@ -140,9 +140,12 @@ job at a time. A ranker whose workers are all passed over is left out of the dra
 worker that isn't stalled, and if no active ranker has one, nobody is passed over. Stalling retires
 nobody, and `workers=` counts stalled workers too.
 
-A stalled worker gets no spare copy of a job. So if its ranker has an unstalled worker and no working
-rival, it isn't tried, even once it has recovered. It sits idle until it reconnects, a rival works,
-or its ranker's other workers stall or leave.
+**Spares.** When a ranker answers a search alone, each of its other workers that's stalled, and holds
+no job or spare, is sent a *spare*, even if it's passed over. That's the usual `RANK` line for that
+search, with its own job number. The worker holds it until it answers or `--timeout` runs out, and any
+answer in time ends its stall. The caller never waits for a spare, or gets its results. A spare doesn't
+add to `timeouts=`, restart the five seconds, or change who's answering. A search that goes to two
+rankers has no spares.
 
 **Retirement.** A ranker is retired when it's so far behind an active rival that two equal rankers
 would get there less than once in 1,000 contests, however long they ran. That takes 0 to 49, or

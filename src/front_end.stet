@@ -121,7 +121,7 @@ fn open_for_clicks(search: Search, window: Duration) -> Text? {
 }
 
 fn ask_rankers(query: Query, timeout: Duration) -> Answers {
-  ticket = assign(query)
+  ticket = assign(query, timeout)
   match ticket.assignments {
     [] => fail Refusal.no_rankers
     [only] => :alone(collect(only, timeout))
@@ -132,9 +132,9 @@ fn ask_rankers(query: Query, timeout: Duration) -> Answers {
   }
 }
 
-fn assign(query: Query) -> Ticket {
+fn assign(query: Query, timeout: Duration) -> Ticket {
   // It goes by what's saved now, so it sees every command that has been confirmed.
-  claim before pool.assign(names, baseline, _, _, _) {
+  claim before pool.assign(names, baseline, _, _, _, _) {
     last saved_state.Database<State>.state returned latest
       and baseline == latest.baseline
       and last pool.connected_rankers returned connected
@@ -147,6 +147,7 @@ fn assign(query: Query) -> Ticket {
     active,
     saved.baseline,
     query,
+    timeout,
     (name, rival) => saved.tally(name, rival),
     name => saved.stint(name),
   )

@@ -37,6 +37,9 @@ pub fn Health.record_answer(edit self, ranking: Ranking, stint: Stint) {
   @timeouts_in_a_row = 0
 }
 
+// This too is only for an answer that came in time.
+pub fn Health.record_spare_answer(edit self) { @timeouts_in_a_row = 0 }
+
 pub fn Health.record_timeout(edit self, now: MonotonicTime) {
   claim @answering_in is none
 

@@ -17,6 +17,19 @@ type Worker {
   owed: KeyQueue<JobId> = KeyQueue(),    // The jobs that a search is still waiting for.
   unsent: KeyQueue<JobId> = KeyQueue(),  // Those of them that haven't been written to its socket.
   health: Health = Health(),
+  spare: Spare? = none,
+}
+
+// A stalled worker's copy of a search, by which it can show that it has recovered. Nothing waits
+// for it, so it isn't among the jobs, and nothing removes it at its deadline.
+data Spare {
+  job: JobId,
+  deadline: MonotonicTime,
+  unsent: Frozen<Query>?,  // This is none once it has been written to the socket.
+}
+
+fn Worker.held_spare(self, now: MonotonicTime) -> JobId? {
+  if @spare is some(spare) and now < spare.deadline { spare.job } else { none }
 }
 
 type Progress = waiting | answered(Ranking) | timed_out | abandoned
@@ -180,12 +193,16 @@ pub fn assign(
   active: [RankerName],
   baseline: RankerName?,
   query: Query,
+  timeout: Duration,
   tally_of: pure fn(RankerName, RankerName) -> Tally,
   stint_of: pure fn(RankerName) -> Stint,
 ) -> Ticket {
   assignments = shared_state.change(Workers, (pool, tx) => {
-    choices = pool.choose(active, baseline, Clock.monotonic(), tally_of)
-    choices.map(choice => pool.give_job(edit tx, choice, query, stint_of(choice.ranker)))
+    now = Clock.monotonic()
+    choices = pool.choose(active, baseline, now, tally_of)
+    given = choices.map(choice => pool.give_job(edit tx, choice, query, stint_of(choice.ranker)))
+    if choices is [only] { pool.give_spares(edit tx, only.ranker, query, now, timeout) }
+    given
   })
 
   Ticket { assignments }
@@ -199,13 +216,39 @@ fn Pool.give_job(edit self, edit tx: Tx, choice: Choice, query: Query, stint: St
   line.retain(id => id != worker)
   line.push(worker)
 
-  @jobs_given += 1
-  job = JobId(@jobs_given)
+  job = @next_job_id()
   @jobs.put(job, Job { worker, query, stint })
   @workers.at_to_edit(worker).owed.push_back(job)
   @workers.at_to_edit(worker).unsent.push_back(job)
   tx.wake_all(news_of(worker))
   Assignment { ranker, job }
+}
+
+// A ranker that answers alone has no rival to cover for a stalled worker, so that worker can't be
+// tried with the search itself.
+fn Pool.give_spares(
+  edit self,
+  edit tx: Tx,
+  ranker: RankerName,
+  query: Query,
+  now: MonotonicTime,
+  timeout: Duration,
+) {
+  unsent = Frozen.of(query)
+  for worker in @rankers.at(ranker).filter(id => @workers.at(id).needs_spare(now)) {
+    job = @next_job_id()
+    @workers.at_to_edit(worker).spare = Spare { job, deadline: now + timeout, unsent }
+    tx.wake_all(news_of(worker))
+  }
+}
+
+fn Worker.needs_spare(self, now: MonotonicTime) -> Bool {
+  @health.is_stalled() and @owed.is_empty() and @held_spare(now) is none
+}
+
+fn Pool.next_job_id(edit self) -> JobId {
+  @jobs_given += 1
+  JobId(@jobs_given)
 }
 
 // Returns none if the worker didn't answer in time, or left without answering.
@@ -266,20 +309,27 @@ fn leave(ranker: RankerName, worker: WorkerId) {
   })
 }
 
-// This is woken when the worker is given a job or a search stops waiting for one, and by
-// `wake_workers`.
+// This is woken when the worker is given a job or a spare, or a search stops waiting for a job, and
+// by `wake_workers`.
 pub fn Seat.news(self) -> tasks.Notify { news_of(@worker) }
 
 pub fn Seat.has_unsent_job(self) -> Bool {
-  shared_state.read(Workers, pool => not pool.workers.at(@worker).unsent.is_empty())
+  shared_state.read(Workers, pool => {
+    worker = pool.workers.at(@worker)
+    not worker.unsent.is_empty() or worker.spare?.unsent is not none
+  })
 }
 
 pub fn Seat.owes_answer(self) -> Bool {
   shared_state.read(Workers, pool => not pool.workers.at(@worker).owed.is_empty())
 }
 
+// A spare comes last, since no search is waiting for it, and is dropped if its time has run out.
 pub fn Seat.take_unsent_job(self) -> (JobId, Query)? {
-  shared_state.change(Workers, (pool, _) => pool.take_unsent_job(@worker))
+  shared_state.change(Workers, (pool, _) => {
+    pool.take_unsent_job(@worker)
+      else pool.workers.at_to_edit(@worker).take_unsent_spare(Clock.monotonic())
+  })
 }
 
 fn Pool.take_unsent_job(edit self, worker: WorkerId) -> (JobId, Query)? {
@@ -287,11 +337,34 @@ fn Pool.take_unsent_job(edit self, worker: WorkerId) -> (JobId, Query)? {
   (job, @jobs.at(job).query)
 }
 
+fn Worker.take_unsent_spare(edit self, now: MonotonicTime) -> (JobId, Query)? {
+  edit spare = @spare else return none
+  query = try spare.unsent.take()
+  (try @held_spare(now), query)
+}
+
 // An answer is ignored if it's late, it's a second one, or the job is another worker's.
 pub fn Seat.answer(self, job: JobId, ranking: Ranking) {
   shared_state.change(Workers, (pool, tx) => {
-    if pool.workers.at(@worker).owed.has(job) { pool.end_job(edit tx, job, :answered(ranking)) }
+    pool.take_answer(edit tx, @worker, job, ranking, Clock.monotonic())
   })
+}
+
+fn Pool.take_answer(
+  edit self,
+  edit tx: Tx,
+  id: WorkerId,
+  job: JobId,
+  ranking: Ranking,
+  now: MonotonicTime,
+) {
+  if @workers.at(id).owed.has(job) {
+    @end_job(edit tx, job, :answered(ranking))
+  } else if @workers.at(id).held_spare(now) == job {
+    edit worker = @workers.at_to_edit(id)
+    worker.spare = none
+    worker.health.record_spare_answer()
+  }
 }
 
 fn Pool.end_job(edit self, edit tx: Tx, job: JobId, progress: Progress) {

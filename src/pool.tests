@@ -112,9 +112,53 @@ test "a search that's called off doesn't count toward a stall" {
   _ = tasks.within(10ms, () => ask("old", query, 1s))
   expect not seat.owes_answer()
 
-  _spare = join("old")
-  _ = ask_during(() => { expect seat.has_unsent_job() })
+  _other = join("old")
+  _ = ask_during(() => { expect seat.owes_answer() })
   for _ in 0..2 {
-    _ = ask_during(() => { expect not seat.has_unsent_job() })
+    _ = ask_during(() => { expect not seat.owes_answer() })
   }
+}
+
+// ## Spares
+
+fn stalled_seat() -> Seat {
+  seat = join("old")
+  for _ in 0..3 { expect ask("old", query, 1s) is none }
+
+  seat
+}
+
+// Gives a search to a second worker, which answers at once and leaves.
+fn search_elsewhere() {
+  other = join("old")
+  expect ask_during(() => other.answer(other.next_job(), ranking("a"))) == ranking("a")
+}
+
+fn Seat.is_stalled(self) -> Bool {
+  shared_state.read(Workers, pool => pool.workers.at(@worker).health.is_stalled())
+}
+
+test "any answer to a spare ends a stall until the timeout, and not a millisecond after" {
+  seat = stalled_seat()
+  (delay, is_in_time) = each((999ms, true), (1_001ms, false))
+  began = Clock.monotonic()
+  search_elsewhere()
+  spare = seat.next_job()
+
+  join("old").answer(spare, ranking("forged"))
+  expect seat.is_stalled()
+
+  _ = Timer.sleep(began + delay - Clock.monotonic())
+  seat.answer(spare, ranking(each("", "b")))
+  expect seat.is_stalled() != is_in_time and answering_rankers().is_empty()
+}
+
+test "a spare is written after the worker's jobs, and not at all once its time has run out" {
+  seat = stalled_seat()
+  search_elsewhere()
+  expect ask_during(() => seat.answer(seat.next_job(), ranking("b"))) == ranking("b")
+  expect seat.has_unsent_job()
+
+  _ = tasks.sleep(1s)
+  expect seat.take_unsent_job() is none and not seat.has_unsent_job()
 }

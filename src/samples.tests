@@ -15,7 +15,7 @@ pub fn silence(ranker: RankerName) -> Answer { Answer { ranker, ranking: none } 
 // Has the pool ask this ranker alone, if it's connected.
 pub fn ask(ranker: RankerName, query: Query, timeout: Duration) -> Ranking? {
   active = pool.connected_rankers().filter(name => name == ranker)
-  ticket = pool.assign(active, none, query, (_, _) => Tally {}, _ => 0)
+  ticket = pool.assign(active, none, query, timeout, (_, _) => Tally {}, _ => 0)
   pool.wait_for(try ticket.assignments.first()?.job, timeout)
 }
 

@@ -1,10 +1,110 @@
 // Runs the real main with a ranker that answers alone, and workers that stall and recover.
 import tasks
-import server/scenarios
-import ./clients { front_token, id_in, red_token, results_in, with_quick_relay }
-import ./sockets { Client }
+import server/scenarios { wait }
+import ./clients {
+  front_token, id_in, quick_timeout, quick_window, red_token, report, results_in, with_quick_relay,
+}
+import ./sockets { Client, Fleet, settle }
 
 with scenarios
+
+// "prod" and "new" are prompt workers of those rankers. "hung" is a second worker of one of them.
+const one_hangs: [(Str, Str?)] = [("prod", "p q"), ("new", "n m"), ("hung", none)]
+
+// Searches until "hung" has let three jobs time out, and returns every job's number.
+fn stall(edit fleet: Fleet) -> List<Text> {
+  var numbers = List<Text>(), timeouts = 0
+  while timeouts < 3 {
+    made = fleet.search(one_hangs)
+    numbers.append(made.jobs.values())
+    if made.jobs.has("hung") { timeouts += 1 }
+  }
+
+  numbers
+}
+
+// Makes a search that "prod" has to answer alone and at once. Returns the spare that "hung" got.
+fn spare_of_next_search(edit fleet: Fleet) -> Text? {
+  made = fleet.search(one_hangs)
+  expect results_in(made.reply) == "p q" and made.delay < 20ms
+  made.jobs.get("hung")
+}
+
+test "a hung worker is sent one spare at a time, and is back once it answers one in time" {
+  with_quick_relay(() => {
+    var fleet = Fleet(["prod"])
+    fleet.join("hung", "prod")
+    numbers = stall(edit fleet)
+
+    made = fleet.search([("prod", "p q")])
+    expect results_in(made.reply) == "p q" and made.delay < 20ms
+    line = fleet.receive("hung")
+    first = id_in(line)
+    expect line == "RANK {first} 2 shoes" and not (numbers + made.jobs.values()).has(first)
+    for _ in 0..5 { expect spare_of_next_search(edit fleet) is none }
+
+    wait(300ms)
+    second = spare_of_next_search(edit fleet) else panic("it got no second spare")
+    fleet.answer("hung", first, "y z")
+    settle()
+    expect spare_of_next_search(edit fleet) is none
+
+    fleet.answer("hung", second, "y z")
+    settle()
+    replies = List.filled_by(2, _ => fleet.search([("prod", "p q"), ("hung", "y z")]).reply)
+    expect replies.map(reply => results_in(reply)).sorted() == ["p q", "y z"]
+
+    wait(quick_timeout)
+    expect report("RANKERS") == "OK 1\nprod workers=2 timeouts=3 active"
+  })
+}
+
+test "a worker is sent spares only while its own ranker answers alone" {
+  with_quick_relay(() => {
+    var fleet = Fleet(["prod", "new"])
+    fleet.join("hung", "prod")
+    _ = stall(edit fleet)
+
+    end = Clock.monotonic() + 2s
+    while Clock.monotonic() < end {
+      made = fleet.search(one_hangs)
+      expect results_in(made.reply) is "p n" | "n p" and not made.jobs.has("hung")
+    }
+
+    expect report("PAUSE new") == "OK"
+    expect spare_of_next_search(edit fleet) is not none
+
+    for command in ["RESUME new", "PAUSE prod"] { expect report(command) == "OK" }
+    wait(300ms)
+    made = fleet.search(one_hangs)
+    expect results_in(made.reply) == "n m" and made.jobs.keys() == ["new"]
+  })
+}
+
+test "the answer to a spare fills no list, and retires nobody" {
+  with_quick_relay(() => {
+    var fleet = Fleet(["prod", "new"])
+    fleet.join("hung", "new")
+    for _ in 0..60 {
+      id = id_in(fleet.search([("prod", "p q"), ("new", "n m"), ("hung", "n m")]).reply)
+      expect fleet.site.request("CLICK {id} n") == "OK"
+    }
+
+    fleet.leave("prod")
+    _ = stall(edit fleet)
+    made = fleet.search([("hung", "n m"), ("new", "")])
+    expect results_in(made.reply) == "" and made.jobs.size == 2
+    expect report("CONTESTS new") == "OK 0"
+
+    wait(quick_window + 2s)
+    expect report("CONTESTS new") == "OK 1\nprod wins=60 losses=0 ties=0 unclicked=0"
+    expect report("RANKERS").ends_with("\nprod workers=0 timeouts=0 active")
+
+    expect results_in(fleet.search([("hung", "n m"), ("new", "n m")]).reply) == "n m"
+    wait(1_500ms)
+    expect report("RANKERS").ends_with("\nprod workers=0 timeouts=0 retired_by=new")
+  })
+}
 
 // ## Freezes under steady traffic
 

@@ -133,7 +133,13 @@ const tick = 1_500ms
 const ticks_to_timeout = 2
 const ticks_to_trial = 5
 
-type Event = hang(Worker) | recover(Worker) | answer_last(Worker) | leave(Worker) | rejoin(Worker)
+type Event =
+  | hang(Worker)
+  | recover(Worker)
+  | answer_last(Worker)
+  | answer_spare(Worker)
+  | leave(Worker)
+  | rejoin(Worker)
 
 // These are for the worker's ranker.
 type Command = baseline(Worker) | no_baseline | pause(Worker) | resume(Worker)
@@ -149,6 +155,7 @@ data ModelWorker {
   worker: Worker,
   held: List<HeldJob> = [],
   missed: List<HeldJob> = [],  // The jobs that have timed out since its last answer in time.
+  spare: HeldJob? = none,      // The last one that it was sent, unless it has answered that.
 }
 
 fn ModelWorker.is_stalled(self) -> Bool { @missed.size >= 3 }
@@ -173,6 +180,21 @@ fn Model.is_passed_over(self, one: ModelWorker) -> Bool {
   one.is_stalled()
     and (not one.held.is_empty() or one.missed.any(job => @now < job.given_at + ticks_to_trial))
     and not @active().all(other => other.is_stalled())
+}
+
+fn Model.holds_spare(self, one: ModelWorker) -> Bool {
+  one.spare is some(spare) and @now < spare.given_at + ticks_to_timeout
+}
+
+fn Model.due_spares(self) -> List<Worker> {
+  available = @active().filter(one => not @is_passed_over(one))
+  asked = available.min_by(one => (one.is_stalled(), one.held.size)) else return []
+  if available.any(one => one.worker.ranker != asked.worker.ranker) { return [] }
+
+  @connected
+    .filter(one => one.worker.ranker == asked.worker.ranker and one != asked)
+    .filter(one => one.is_stalled() and one.held.is_empty() and not @holds_spare(one))
+    .map(one => one.worker)
 }
 
 fn Model.check_choice(self, asked: [ModelWorker]) {
@@ -202,11 +224,14 @@ fn Model.search(edit self) {
   @sites.push(site)
 
   var jobs = List<(ModelWorker, Text)>()
-  for one in @connected {
+  due_spares = @due_spares()
+  for one in @connected.filter(other => not due_spares.has(other.worker)) {
     if @fleet.poll_job(one.worker.name) is some(id) { jobs.push((one, id)) }
   }
 
   @check_choice(jobs.map(((one, _)) => one))
+  for worker in due_spares { @take_spare(worker) }
+
   for (one, id) in jobs {
     var asked = one
     if @hung.has(one.worker) {
@@ -223,6 +248,13 @@ fn Model.search(edit self) {
   settle()  // Otherwise the next search could overtake these answers.
 }
 
+fn Model.take_spare(edit self, worker: Worker) {
+  id = @fleet.poll_job(worker.name) else panic("it was sent no spare")
+  edit one = @connected.first_where(other => other.worker == worker) else panic("it has left")
+  one.spare = HeldJob { id, given_at: @now }
+  if not @hung.has(worker) { @apply(:answer_spare(worker)) }
+}
+
 fn Model.apply(edit self, event: Event) {
   match event {
     :hang(worker) => @hung.add(worker)
@@ -235,6 +267,11 @@ fn Model.apply(edit self, event: Event) {
       } else if one.missed.last() is some(late) {
         @fleet.answer(worker.name, late.id, "a")
       }
+    }
+    :answer_spare(worker) => {
+      at = @connected.find_where(one => one.worker == worker) else return
+      if @holds_spare(@connected[at]) { @connected[at].missed.clear() }
+      if @connected[at].spare.take() is some(spare) { @fleet.answer(worker.name, spare.id, "z") }
     }
     :leave(worker) => {
       at = @connected.find_where(one => one.worker == worker) else return
@@ -317,6 +354,11 @@ fn check_rounds(hung: [Worker], rounds: [Round]) {
     })
 
     expect report("RANKERS") == "OK 3" + rows.join("")
+
+    // No caller gets a spare's results.
+    for edit site in model.sites {
+      if site.poll() is some(reply) { expect reply == "ERR timed_out" or results_in(reply) == "a" }
+    }
   })
 }
 
@@ -344,5 +386,18 @@ test "it does for every set of hung workers, as they stall, are tried again and 
     busy_round(:leave(:oak_1), 5),
     busy_round(:leave(:elm_1), 5),
     busy_round(:leave(:elm_2)),
+  ])
+}
+
+test "it does for a lone ranker's workers, as they answer their spares in time or late" {
+  hung = [Worker.ash_1, :ash_2].filter(_ => each(true, false))
+  delay: Ticks = each(1, 2, 5)
+  check_rounds(hung, [
+    Round { ..busy_round(:hang(:oak_1)), command: :pause(:elm_1), searches: 0 },
+    Round { ..busy_round(:recover(:oak_1)), command: :pause(:oak_1) },
+    busy_round(:answer_last(:ash_1), delay),
+    busy_round(:answer_spare(:ash_2), delay),
+    busy_round(:recover(:ash_1), delay),
+    Round { ..busy_round(:answer_spare(:ash_1)), command: :resume(:oak_1) },
   ])
 }

@@ -34,7 +34,8 @@ fn is_dismissed(seat: Seat) -> Bool {
 // them, and leave the worker connected with just one.
 fn send_jobs(socket: net.Conn, seat: Seat) {
   while seat.news().wait_until(forever, () => seat.has_unsent_job() or is_dismissed(seat)) {
-    (job, query) = seat.take_unsent_job() else fail Refusal.retired
+    if is_dismissed(seat) { fail Refusal.retired }
+    (job, query) = seat.take_unsent_job() else continue
     line = "RANK {Int(job)} {query.limit} {query.text}\n"
     match tasks.idle_write_timeout(write_timeout, () => Net.write(socket, line)) {
       :sent => {}
