@@ -1,0 +1,49 @@
+// Runs the real main with workers whose connections end while they hold work.
+import server/scenarios { wait }
+import ./clients { report, results_in, with_quick_relay }
+import ./sockets { Fleet, settle }
+
+with scenarios
+
+// Makes a search that "good" answers with `p q`. Any of the crashers that's sent it disconnects.
+// Returns the reply, and those that did.
+fn search_and_crash(edit fleet: Fleet, crashers: [Str]) -> (Text, List<Text>) {
+  fleet.site.send("SEARCH 2 shoes")
+  settle()
+  if fleet.poll_job("good") is some(job) { fleet.answer("good", job, "p q") }
+
+  var crashed = List<Text>()
+  for worker in crashers {
+    if fleet.poll_job(worker) is none { continue }
+    fleet.leave(worker)
+    crashed.push(worker)
+  }
+
+  (fleet.site.receive(), crashed)
+}
+
+// Returns the next lists, while "good" answers `p q` and "other" answers `y z`.
+fn next_lists(edit fleet: Fleet, count: Size) -> List<Text> {
+  List.filled_by(count, _ => {
+    reply = fleet.search([("good", "p q"), ("other", "y z")]).reply
+    settle()
+    results_in(reply)
+  })
+}
+
+test "a worker that crashes on every job spoils one search, and is back once it answers" {
+  with_quick_relay(() => {
+    var fleet = Fleet([]), failures = 0
+    for worker in ["good", "other"] { fleet.join(worker, "prod") }
+    for _ in 0..400 {
+      (reply, crashed) = search_and_crash(edit fleet, ["other"])
+      if reply == "ERR timed_out" { failures += 1 } else { expect results_in(reply) == "p q" }
+      for worker in crashed { fleet.join(worker, "prod") }
+    }
+
+    expect failures == 1
+    expect report("RANKERS") == "OK 1\nprod workers=2 timeouts=1 active"
+    expect next_lists(edit fleet, 1) == ["p q"]
+    expect next_lists(edit fleet, 2).sorted() == ["p q", "y z"]
+  })
+}
