@@ -5,16 +5,23 @@ import ./sockets { Fleet, settle }
 
 with scenarios
 
-// Makes a search that "good" answers with `p q`. Any of the crashers that's sent it disconnects.
+type Crash = disconnect | malformed_answer
+
+// Makes a search that "good" answers with `p q`. Any of the crashers that's sent it crashes.
 // Returns the reply, and those that did.
-fn search_and_crash(edit fleet: Fleet, crashers: [Str]) -> (Text, List<Text>) {
+fn search_and_crash(edit fleet: Fleet, crashers: [Str], crash: Crash) -> (Text, List<Text>) {
   fleet.site.send("SEARCH 2 shoes")
   settle()
   if fleet.poll_job("good") is some(job) { fleet.answer("good", job, "p q") }
 
   var crashed = List<Text>()
   for worker in crashers {
-    if fleet.poll_job(worker) is none { continue }
+    job = fleet.poll_job(worker) else continue
+    if crash is :malformed_answer {
+      fleet.answer(worker, job, "é")
+      expect fleet.receive(worker) == "ERR bad_line"
+    }
+
     fleet.leave(worker)
     crashed.push(worker)
   }
@@ -36,7 +43,7 @@ test "a worker that crashes on every job spoils one search, and is back once it 
     var fleet = Fleet([]), failures = 0
     for worker in ["good", "other"] { fleet.join(worker, "prod") }
     for _ in 0..400 {
-      (reply, crashed) = search_and_crash(edit fleet, ["other"])
+      (reply, crashed) = search_and_crash(edit fleet, ["other"], :disconnect)
       if reply == "ERR timed_out" { failures += 1 } else { expect results_in(reply) == "p q" }
       for worker in crashed { fleet.join(worker, "prod") }
     }
@@ -45,5 +52,31 @@ test "a worker that crashes on every job spoils one search, and is back once it 
     expect report("RANKERS") == "OK 1\nprod workers=2 timeouts=1 active"
     expect next_lists(edit fleet, 1) == ["p q"]
     expect next_lists(edit fleet, 2).sorted() == ["p q", "y z"]
+  })
+}
+
+type CrasherCount = Int where 1 <= it <= 3
+type DowntimeMs = Int where 0 <= it <= 4_900
+type QuietMs = Int where 0 <= it <= 20_000
+type Rounds = List<(Crash, DowntimeMs, QuietMs)> where it.size <= 20
+
+test "however often it crashes, a worker that's back within five seconds spoils at most one search" (
+  count: CrasherCount,
+  rounds: Rounds,
+) {
+  with_quick_relay(() => {
+    crashers = ["a", "b", "c"].first_items(count)
+    var fleet = Fleet([]), failures = 0
+    for worker in crashers + ["good"] { fleet.join(worker, "prod") }
+    for (crash, downtime, quiet) in rounds {
+      (reply, crashed) = search_and_crash(edit fleet, crashers, crash)
+      if reply == "ERR timed_out" { failures += 1 } else { expect results_in(reply) == "p q" }
+      wait(Duration.from_ms(downtime))
+      for worker in crashed { fleet.join(worker, "prod") }
+      wait(Duration.from_ms(quiet))
+    }
+
+    expect failures <= count
+    expect report("RANKERS") == "OK 1\nprod workers={count + 1} timeouts={failures} active"
   })
 }
