@@ -133,7 +133,7 @@ it. A click on the pinned result gets `OK` and earns nothing, so by itself it ma
 or level contest, and falls toward a tenth of that as the wins settle at 65 to 35 or wider.
 
 **Stalls.** A worker is one connection of a ranker. It's stalled once three of its jobs have timed out
-with no answer in time between them, until it answers one in time or reconnects. A stalled worker is
+with no answer in time between them, until it answers a job or a spare in time. A stalled worker is
 passed over for five seconds after each timeout, and while it holds a job, so it's tried with one
 job at a time. A ranker whose workers are all passed over is left out of the draw, and its
 `timeouts=` doesn't grow. If one ranker is left, it answers alone. Each search goes to at least one
@@ -146,6 +146,12 @@ search, with its own job number. The worker holds it until it answers or `--time
 answer in time ends its stall. The caller never waits for a spare, or gets its results. A spare doesn't
 add to `timeouts=`, restart the five seconds, or change who's answering. A search that goes to two
 rankers has no spares.
+
+**Crashing workers.** If a worker's connection ends while it holds a job or a spare, any worker of that
+ranker that signs in during the next five seconds starts out stalled. It has had no timeout, so it's
+passed over only while it holds a job. Every other new connection starts unstalled, and none of this
+is saved. So a worker that crashes on every job, and takes longer than five seconds to come back, can
+spoil one search each time.
 
 **Retirement.** A ranker is retired when it's so far behind an active rival that two equal rankers
 would get there less than once in 1,000 contests, however long they ran. That takes 0 to 49, or

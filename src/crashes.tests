@@ -1,5 +1,5 @@
 // Runs the real main with workers whose connections end while they hold work.
-import server/scenarios { wait }
+import server/scenarios { kill, start, wait }
 import ./clients { report, results_in, with_quick_relay }
 import ./sockets { Fleet, settle }
 
@@ -29,6 +29,13 @@ fn search_and_crash(edit fleet: Fleet, crashers: [Str], crash: Crash) -> (Text, 
   (fleet.site.receive(), crashed)
 }
 
+fn crash_with_job(edit fleet: Fleet, worker: Str) {
+  fleet.site.send("SEARCH 2 shoes")
+  expect fleet.receive(worker).starts_with("RANK ")
+  fleet.leave(worker)
+  expect fleet.site.receive() == "ERR timed_out"
+}
+
 // Returns the next lists, while "good" answers `p q` and "other" answers `y z`.
 fn next_lists(edit fleet: Fleet, count: Size) -> List<Text> {
   List.filled_by(count, _ => {
@@ -52,6 +59,38 @@ test "a worker that crashes on every job spoils one search, and is back once it 
     expect report("RANKERS") == "OK 1\nprod workers=2 timeouts=1 active"
     expect next_lists(edit fleet, 1) == ["p q"]
     expect next_lists(edit fleet, 2).sorted() == ["p q", "y z"]
+  })
+}
+
+test "a ranker's only worker is asked straight after its crash, and later ones start unstalled" {
+  with_quick_relay(() => {
+    var fleet = Fleet([])
+    fleet.join("good", "prod")
+    crash_with_job(edit fleet, "good")
+    fleet.join("good", "prod")
+    expect next_lists(edit fleet, 1) == ["p q"]
+
+    wait(6s)
+    for _ in 0..2 {
+      fleet.join("other", "prod")
+      expect next_lists(edit fleet, 2).sorted() == ["p q", "y z"]
+      fleet.leave("other")
+    }
+  })
+}
+
+test "a crash isn't remembered after a restart" {
+  with_quick_relay(() => {
+    var fleet = Fleet([])
+    fleet.join("other", "prod")
+    crash_with_job(edit fleet, "other")
+    kill()
+    start([])
+
+    // If they were stalled, the one that wasn't asked would be sent a spare.
+    fleet = Fleet([])
+    for worker in ["good", "other"] { fleet.join(worker, "prod") }
+    expect fleet.search([("good", "p q"), ("other", "y z")]).jobs.size == 1
   })
 }
 

@@ -3,7 +3,8 @@
 import ./terms { RankerName, Ranking }
 
 const timeouts_to_stall = 3
-const rest = 5s  // How long a stalled worker is passed over after each timeout.
+const rest = 5s      // How long a stalled worker is passed over after each timeout.
+const wariness = 5s  // How long after a crash its ranker's new workers start out stalled.
 
 // A ranker begins a new stint each time that a pause of it ends. They're numbered from 0, and a job
 // belongs to the one that it was given in.
@@ -17,11 +18,15 @@ pub type Health {
   // Then it's the latest stint of any job in that run of good answers.
   pub readonly answering_in: Stint? = none,
 
-  timeouts_in_a_row: Size = 0,
+  timeouts_in_a_row: Size = 0,  // One that starts out stalled begins with a full count.
   last_timeout: MonotonicTime = MonotonicTime.distant_past(),
 }
 
-pub fn Health.new() -> Health { Health {} }
+// `last_crash` is when a connection of this worker's ranker last ended with a job or a spare held.
+pub fn Health.at_sign_in(last_crash: MonotonicTime?, now: MonotonicTime) -> Health {
+  follows_crash = last_crash is some(crash) and now < crash + wariness
+  Health { timeouts_in_a_row: if follows_crash { timeouts_to_stall } else { 0 } }
+}
 
 // This is only for an answer that came in time.
 pub fn Health.record_answer(edit self, ranking: Ranking, stint: Stint) {

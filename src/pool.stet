@@ -16,7 +16,7 @@ pub type JobId = distinct Int
 type Worker {
   owed: KeyQueue<JobId> = KeyQueue(),    // The jobs that a search is still waiting for.
   unsent: KeyQueue<JobId> = KeyQueue(),  // Those of them that haven't been written to its socket.
-  health: Health = Health(),
+  health: Health,
   spare: Spare? = none,
 }
 
@@ -32,6 +32,10 @@ fn Worker.held_spare(self, now: MonotonicTime) -> JobId? {
   if @spare is some(spare) and now < spare.deadline { spare.job } else { none }
 }
 
+fn Worker.holds_work(self, now: MonotonicTime) -> Bool {
+  not @owed.is_empty() or @held_spare(now) is not none
+}
+
 type Progress = waiting | answered(Ranking) | timed_out | abandoned
 data Job { worker: WorkerId, query: Query, stint: Stint, progress: Progress = :waiting }
 
@@ -39,6 +43,10 @@ pub type Pool {
   rankers: Table<RankerName, List<WorkerId>> = Table(),  // No list here is empty.
   workers: Table<WorkerId, Worker> = Table(),
   jobs: Table<JobId, Job> = Table(),
+
+  // When each ranker last lost a worker that held a job or a spare.
+  last_crashes: Table<RankerName, MonotonicTime> = Table(),
+
   workers_joined: Int = 0,
   jobs_given: Int = 0,
 }
@@ -51,6 +59,7 @@ fn Pool.visit_tables(edit self, edit visitor: Visitor) {
   @rankers.visit(edit visitor)
   @workers.visit_with_rows(edit visitor, Worker.visit_tables)
   @jobs.visit(edit visitor)
+  @last_crashes.visit(edit visitor)
 }
 
 fn Worker.visit_tables(edit self, edit visitor: Visitor) {
@@ -243,7 +252,7 @@ fn Pool.give_spares(
 }
 
 fn Worker.needs_spare(self, now: MonotonicTime) -> Bool {
-  @health.is_stalled() and @owed.is_empty() and @held_spare(now) is none
+  @health.is_stalled() and not @holds_work(now)
 }
 
 fn Pool.next_job_id(edit self) -> JobId {
@@ -290,7 +299,8 @@ pub fn join(ranker: RankerName) -> Seat {
   worker = shared_state.change(Workers, (pool, _) => {
     pool.workers_joined += 1
     id = WorkerId(pool.workers_joined)
-    pool.workers.put(id, Worker {})
+    health = Health.at_sign_in(pool.last_crashes.get(ranker), Clock.monotonic())
+    pool.workers.put(id, Worker { health })
     pool.rankers.get_or_insert(ranker, []).push(id)
     id
   })
@@ -301,6 +311,8 @@ pub fn join(ranker: RankerName) -> Seat {
 fn leave(ranker: RankerName, worker: WorkerId) {
   shared_state.change(Workers, (pool, tx) => {
     if not pool.workers.has(worker) { return }
+    now = Clock.monotonic()
+    if pool.workers.at(worker).holds_work(now) { pool.last_crashes.put(ranker, now) }
     for job in pool.workers.at(worker).owed.keys() { pool.end_job(edit tx, job, :abandoned) }
 
     pool.workers.remove(worker)

@@ -99,7 +99,7 @@ test "two hung rankers among four fail no search, and each is tried at most ever
   })
 }
 
-test "a stall ends with its connection, and isn't saved" {
+test "a stall ends with a connection that held nothing, and isn't saved" {
   with_quick_relay(() => {
     var fleet = Fleet(["good", "hung"])
     for at in 0..4 { expect fleet.search(one_hangs).jobs.has("hung") == (at < 3) }
@@ -132,6 +132,7 @@ table Worker | ranker: Str {
 const tick = 1_500ms
 const ticks_to_timeout = 2
 const ticks_to_trial = 5
+const ticks_to_forget_crash = 4
 
 type Event =
   | hang(Worker)
@@ -155,10 +156,16 @@ data ModelWorker {
   worker: Worker,
   held: List<HeldJob> = [],
   missed: List<HeldJob> = [],  // The jobs that have timed out since its last answer in time.
-  spare: HeldJob? = none,      // The last one that it was sent, unless it has answered that.
+  spare: HeldJob? = none,  // The last one that it was sent, unless it has answered that.
+  is_suspect: Bool = false,  // It signed in soon after a crash, and hasn't answered in time since.
 }
 
-fn ModelWorker.is_stalled(self) -> Bool { @missed.size >= 3 }
+fn ModelWorker.is_stalled(self) -> Bool { @missed.size >= 3 or @is_suspect }
+
+fn ModelWorker.answer_in_time(edit self) {
+  @missed.clear()
+  @is_suspect = false
+}
 
 type Model {
   fleet: Fleet,
@@ -169,6 +176,7 @@ type Model {
   hung: Set<Worker>,
   connected: List<ModelWorker> = [],  // The one that has waited longest for a job is first.
   timeouts: List<Worker> = [],
+  crashes: List<(Worker, Int)> = [],  // Who left while holding a job or a spare, and when.
   now: Int = 0,
 }
 
@@ -238,7 +246,7 @@ fn Model.search(edit self) {
       asked.held.push(HeldJob { id, given_at: @now })
     } else {
       @fleet.answer(one.worker.name, id, "a")
-      asked.missed.clear()
+      asked.answer_in_time()
     }
 
     @connected.retain(other => other.worker != one.worker)
@@ -263,25 +271,31 @@ fn Model.apply(edit self, event: Event) {
       edit one = @connected.first_where(other => other.worker == worker) else return
       if one.held.pop() is some(job) {
         @fleet.answer(worker.name, job.id, "a")
-        one.missed.clear()
+        one.answer_in_time()
       } else if one.missed.last() is some(late) {
         @fleet.answer(worker.name, late.id, "a")
       }
     }
     :answer_spare(worker) => {
       at = @connected.find_where(one => one.worker == worker) else return
-      if @holds_spare(@connected[at]) { @connected[at].missed.clear() }
+      if @holds_spare(@connected[at]) { @connected[at].answer_in_time() }
       if @connected[at].spare.take() is some(spare) { @fleet.answer(worker.name, spare.id, "z") }
     }
     :leave(worker) => {
       at = @connected.find_where(one => one.worker == worker) else return
       @fleet.leave(worker.name)
-      @timeouts.grow_by(@connected.remove(at).held.size, worker)
+      gone = @connected.remove(at)
+      @timeouts.grow_by(gone.held.size, worker)
+      if not gone.held.is_empty() or @holds_spare(gone) { @crashes.push((worker, @now)) }
     }
     :rejoin(worker) => {
       @apply(:leave(worker))
       @fleet.join(worker.name, worker.ranker)
-      @connected.push(ModelWorker { worker })
+      is_suspect = @crashes.any(((crashed, tick_of_crash)) => {
+        crashed.ranker == worker.ranker and @now < tick_of_crash + ticks_to_forget_crash
+      })
+
+      @connected.push(ModelWorker { worker, is_suspect })
     }
   }
 
@@ -400,4 +414,21 @@ test "it does for a lone ranker's workers, as they answer their spares in time o
     busy_round(:recover(:ash_1), delay),
     Round { ..busy_round(:answer_spare(:ash_1)), command: :resume(:oak_1) },
   ])
+}
+
+test "it does for workers that sign in after one has left, holding a job, a spare or neither" {
+  command: Command? = if each(false, true) { :pause(:elm_1) } else { none }
+  returning: Worker = each(:ash_1, :ash_2, :elm_1)
+  check_rounds(
+    [:ash_1],
+    [
+      Round { ..busy_round(:leave(:oak_1)), command },
+      busy_round(:answer_last(:ash_1), 5),
+      busy_round(:answer_last(:ash_1), 5),
+      busy_round(:answer_last(:ash_1), each(1, 2)),
+      busy_round(:leave(:ash_1), each(3, 4)),
+      busy_round(:rejoin(returning), 1),
+      busy_round(:rejoin(:ash_1)),
+    ],
+  )
 }
