@@ -1,5 +1,5 @@
 // Runs the real main with a worker that keeps its answers through a restart of the relay.
-import server/scenarios { kill, send_sigterm, set_disk_fault, start }
+import server/scenarios { DiskFault, kill, power_loss, send_sigterm, set_disk_fault, start }
 import ./clients { id_in, results_in, with_quick_relay }
 import ./sockets { Fleet }
 
@@ -30,5 +30,47 @@ test "an answer to a job from before a restart is ignored" {
     expect results_in(reply) == "cap beret" and (id_in(reply) != "-") == can_save
     expect job != old_job
     expect results_in(fleet.search([("prod", "p q")]).reply) == "p q"
+  })
+}
+
+table Disk | fault: DiskFault {
+  working  | :ok
+  full     | :full
+  failing  | :error
+}
+
+type Ending = kill | power_loss | clean_stop | reconnect
+type SearchCount = Int where 0 <= it <= 4
+type Runs = List<(Disk, SearchCount, Ending)> where it.size <= 5
+
+// Each search has one result of its own. Before the worker gives it, it repeats all its answers.
+test "a list has only what was given for that search, whatever answers a worker has kept" (
+  runs: Runs,
+) {
+  with_quick_relay(() => {
+    var fleet = Fleet(["prod"]), jobs = List<Text>()
+    for (disk, searches, ending) in runs {
+      set_disk_fault(disk.fault, optional: true)
+      for _ in 0..searches {
+        text = "q{jobs.size}"
+        jobs.push(begin_search(edit fleet, text))
+        for at, job in jobs { fleet.answer("prod", job, "q{at}") }
+        expect results_in(fleet.site.receive()) == text
+      }
+
+      set_disk_fault(:ok)
+      match ending {
+        :kill => kill()
+        :power_loss => power_loss()
+        :clean_stop => send_sigterm()
+        :reconnect => fleet.leave("prod")
+      }
+
+      if ending is not :reconnect { start([]) }
+      fleet = Fleet(["prod"])
+    }
+
+    expect Set.of(jobs).size == jobs.size
+    expect jobs.all(job => job.parse_digits(10) is some(number) and number < 1 << 53)
   })
 }
