@@ -31,6 +31,8 @@
 15. A ranker that's back from a pause retires nobody until it has answered a new search in time, with
     at least one result.
 16. A spare never changes or delays a list, moves a tally, or makes a ranker answering.
+17. A list holds only its pin and results that were given for that very search. README.md gives the
+    chance that a job number from before a restart clashes with a new one.
 
 ## Other rules
 - If one ranker times out, the caller gets the other's list. If both do, it gets `ERR timed_out`.

@@ -27,8 +27,8 @@ network, since nothing is encrypted.
 ## The protocol
 
 It's lines of UTF-8 over TCP, and the first line picks the connection's role. Here are four
-connections, with `>` for what's sent and `<` for what comes back. Your job numbers, id and order
-may differ.
+connections, with `>` for what's sent and `<` for what comes back. Your job numbers and id will
+differ, and the order may.
 
     old  > RANKER demo-ranker-token old
     old  < OK
@@ -37,10 +37,10 @@ may differ.
     site > FRONTEND demo-frontend-token
     site < OK
     site > SEARCH 4 red shoes
-    old  < RANK 1 4 red shoes
-    new  < RANK 2 4 red shoes
-    old  > RANKED 1 boots clogs heels
-    new  > RANKED 2 pumps boots mules
+    old  < RANK 5309871264408151 4 red shoes
+    new  < RANK 5309871264408152 4 red shoes
+    old  > RANKED 5309871264408151 boots clogs heels
+    new  > RANKED 5309871264408152 pumps boots mules
     site < RESULTS 06648436803728aff356d1c4f6cde2cf pumps boots clogs mules
     site > CLICK 06648436803728aff356d1c4f6cde2cf pumps
     site < OK
@@ -60,6 +60,10 @@ Once the click window has closed:
 - **A ranker** is sent `RANK job limit text`, and answers on the same connection with
   `RANKED job result…`, best first. It may answer its jobs in any order. Several connections with
   one name share that ranker's jobs.
+- **A job number** is a whole number below 2^53, so it may not fit in 32 bits. They begin at random
+  each time that the relay starts, and an answer to a job from before a restart or a crash is ignored,
+  like any late one. A tiny chance of a clash remains: for each job or spare that a connection holds, 1
+  in 2^53 (about 9 × 10^15) that an old answer has its number.
 - **A front end** sends `SEARCH limit text`, and gets `RESULTS id result…`. Later, on any
   connection, it sends `CLICK id result`. A connection does one request at a time, so open several.
   The id is `-` if the search couldn't be saved, as when the disk or memory is full. Its results

@@ -10,6 +10,8 @@ import ./terms { Query, RankerName, Ranking }
 const worker_changed = tasks.Notify.new()
 const job_ended = tasks.Notify.new()
 
+const job_numbers = 1 << 53  // A worker may keep one in a 64-bit float.
+
 type WorkerId = distinct Int
 pub type JobId = distinct Int
 
@@ -48,12 +50,16 @@ pub type Pool {
   last_crashes: Table<RankerName, MonotonicTime> = Table(),
 
   workers_joined: Int = 0,
-  jobs_given: Int = 0,
+  last_job_number: Int where 0 <= it < job_numbers,
 }
 
 pub shared port Workers = SharedState<Pool>
 
-pub fn new() -> SharedState<Pool> { shared_state.new(Pool {}, Pool.visit_tables) }
+// A worker may still answer a job from before a restart, so job numbers begin at random. A saved
+// count would need a disk that works, and the clock can be set back.
+pub fn new() -> SharedState<Pool> {
+  shared_state.new(Pool { last_job_number: Random.below(job_numbers) }, Pool.visit_tables)
+}
 
 fn Pool.visit_tables(edit self, edit visitor: Visitor) {
   @rankers.visit(edit visitor)
@@ -256,8 +262,8 @@ fn Worker.needs_spare(self, now: MonotonicTime) -> Bool {
 }
 
 fn Pool.next_job_id(edit self) -> JobId {
-  @jobs_given += 1
-  JobId(@jobs_given)
+  @last_job_number = (@last_job_number + 1) % job_numbers
+  JobId(@last_job_number)
 }
 
 // Returns none if the worker didn't answer in time, or left without answering.

@@ -19,6 +19,10 @@ fn ask_during(work: concurrent fn()) -> Ranking? {
 
 fn Seat.next_job(self) -> JobId { (@take_unsent_job() else panic("it has no job")).0 }
 
+fn last_job() -> JobId {
+  JobId(shared_state.read(Workers, pool => pool.last_job_number))
+}
+
 test "only the first answer counts, and only from the worker that was asked" {
   seat = join("old")
   rival = join("new")
@@ -36,7 +40,8 @@ test "a late answer isn't taken for this search's or the next one's" {
   seat = join("old")
   expect ask_during(() => {}) is none
   expect not seat.has_unsent_job() and not seat.owes_answer()
-  expect ask_during(() => seat.answer(JobId(1), ranking("late"))) is none
+  job = last_job()
+  expect ask_during(() => seat.answer(job, ranking("late"))) is none
 }
 
 test "an answer counts until the timeout, and not a millisecond after" {
@@ -46,11 +51,16 @@ test "an answer counts until the timeout, and not a millisecond after" {
     () => ask("old", query, 1s),
     () => {
       _ = tasks.sleep(delay)
-      seat.answer(JobId(1), ranking("a"))
+      seat.answer(last_job(), ranking("a"))
     },
   )
 
   expect answer == if is_in_time { ranking("a") } else { none }
+}
+
+test "job numbers stay below 2^53, wherever they begin" {
+  var pool = Pool { last_job_number: (1 << 53) - 2 }
+  for number in [(1 << 53) - 1, 0, 1] { expect pool.next_job_id() == JobId(number) }
 }
 
 test "a ranker is connected until its last worker leaves" {

@@ -173,7 +173,8 @@ test "answers that arrive together are all taken before their searches go on"
       },
       () => {
         _ = tasks.sleep(10ms)
-        worker.add(List.filled_by(100, at => "RANKED {at + 1} a\n").join(""))
+        jobs = List.filled_by(100, _ => (seat.take_unsent_job() else panic("it has no job")).0)
+        worker.add(jobs.map(job => "RANKED {Int(job)} a\n").join(""))
       },
     )
   }
