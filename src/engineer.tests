@@ -448,6 +448,22 @@ test "a command waits its turn if one that undoes it is being saved" with scenar
   })
 }
 
+test "a pause that lost a race to a baseline doesn't make a later command need the disk"
+    with scenarios {
+  with_quick_relay(() => {
+    var lab = Lab(["prod"]), colleague = Client("ENGINEER {engineer_token}")
+    set_disk_fault(:slow(1s))
+    colleague.send("BASELINE prod")
+    settle()
+    expect lab.send("PAUSE prod") == "ERR baseline" and colleague.receive() == "OK"
+
+    set_disk_fault(:error)
+    expect lab.fleet.search(all_answer).reply == "RESULTS - p q"
+    for command in ["RESUME prod", "BASELINE prod"] { expect lab.send(command) == "OK" }
+    expect lab.send("NO_BASELINE") == "ERR try_later"
+  })
+}
+
 test "whatever fails, a pause and a baseline that race lose nothing that was confirmed"
     with scenarios {
   with_quick_relay(() => {
