@@ -37,6 +37,15 @@ fn save_command(command: Command) {
       or (state.save returned _ and State.apply(_, command) returned _)
   }
 
+  // It stays unconfirmed just if it got `:try_later`, so any other refusal leaves no trace.
+  claim before Unconfirmed.add(added) { added == command }
+  claim before Unconfirmed.remove(removed) { removed == command }
+  claim if fails Refusal.try_later {
+    Unconfirmed.remove never called
+  } else {
+    Unconfirmed.remove.calls.size == Unconfirmed.add.calls.size
+  }
+
   if is_settled(command) { return }
   Unconfirmed.add(command)
   state.save((saved, tx) => {

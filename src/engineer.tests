@@ -4,7 +4,7 @@ import tasks
 import server/saved_state
 import server/scenarios { DiskFault, kill, power_loss, set_disk_fault, start, wait }
 import ./clients {
-  connect, report, send, engineer_token, id_in, quick_timeout, quick_window, results_in,
+  connect, report, send, engineer_token, id_in, quick_timeout, quick_window, red_token, results_in,
   with_quick_relay, with_relay,
 }
 import ./commands { Saves }
@@ -461,6 +461,86 @@ test "a pause that lost a race to a baseline doesn't make a later command need t
     expect lab.fleet.search(all_answer).reply == "RESULTS - p q"
     for command in ["RESUME prod", "BASELINE prod"] { expect lab.send(command) == "OK" }
     expect lab.send("NO_BASELINE") == "ERR try_later"
+  })
+}
+
+table Order     | line: Str {
+  baseline_prod | "BASELINE prod"
+  baseline_new  | "BASELINE new"
+  no_baseline   | "NO_BASELINE"
+  pause_prod    | "PAUSE prod"
+  pause_new     | "PAUSE new"
+  pause_unknown | "PAUSE nope"
+  resume_prod   | "RESUME prod"
+  resume_new    | "RESUME new"
+}
+
+// Returns the reply that RANKERS alone calls for, or none if the command has something to change.
+fn Lab.reply_without_saving(edit self, order: Order) -> Str? {
+  (verb, named) = order.line.cut(' ')
+  name = named else {
+    return if @rows("RANKERS").any(row => row.ends_with(" baseline")) { none } else { "OK" }
+  }
+
+  if name == "nope" { return "ERR unknown" }
+  match (verb, @status(name).cut('=').0) {
+    ("BASELINE" | "RESUME", "baseline") | ("PAUSE", "paused") | ("RESUME", "active") => "OK"
+    ("PAUSE", "baseline") => "ERR baseline"
+    ("PAUSE" | "RESUME", "retired_by") => "ERR retired"
+    else => none
+  }
+}
+
+// Leaves the retirement of "prod" waiting for a slow disk.
+fn Lab.begin_retirement(edit self) {
+  @search_and_click(49, "n")
+  _ = @fleet.search(new_hangs)
+  wait_for_tallies()
+
+  set_disk_fault(:slow(2s))
+  @fleet.site.send("SEARCH 2 shoes")
+  for name in ["prod", "new"] { @fleet.answer(name, id_in(@fleet.receive(name)), "x") }
+  wait(1_100ms)
+}
+
+// Each of these commands is sent before the first is saved, and none of their saves fails. Returns
+// their replies.
+fn check_race(race: [Order], races_retirement: Bool) -> List<Text> {
+  var lab = Lab(["prod", "new"])
+  var colleagues = race.map(_ => Client("ENGINEER {engineer_token}"))
+  if races_retirement { lab.begin_retirement() }
+  set_disk_fault(:slow(2s), optional: true)
+  for at, order in race {
+    colleagues[at].send(order.line)
+    settle()
+  }
+
+  var replies = List<Text>()
+  for edit colleague in colleagues { replies.push(colleague.receive()) }
+  expect not replies.has("ERR try_later")
+  set_disk_fault(:ok)
+  wait(10s)
+
+  // The store learns that the disk is failing from this new name.
+  set_disk_fault(:error)
+  expect send("alt", "RANKER {red_token} alt") == "ERR try_later"
+  for order in Order.all {
+    if lab.reply_without_saving(order) is some(reply) { expect lab.send(order.line) == reply }
+  }
+
+  replies
+}
+
+test "whichever two commands raced, a later one needs the disk only if it has something to change"
+    with scenarios {
+  race = [each(Order.all), each(Order.all)]
+  races_retirement = each(false, true)
+  with_quick_relay(() => { _ = check_race(race, races_retirement) })
+}
+
+test "that's so after a pause has lost a race to a retirement" with scenarios {
+  with_quick_relay(() => {
+    expect check_race([:pause_prod, :baseline_prod], true) == ["ERR retired", "OK"]
   })
 }
 
