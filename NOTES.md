@@ -33,6 +33,7 @@
 16. A spare never changes or delays a list, moves a tally, or makes a ranker answering.
 17. A list holds only its pin and results that were given for that very search. README.md gives the
     chance that a job number from before a restart clashes with a new one.
+18. A refused command leaves no trace, unless it got `ERR try_later`.
 
 ## Other rules
 - If one ranker times out, the caller gets the other's list. If both do, it gets `ERR timed_out`.

@@ -96,7 +96,8 @@ again.
 
 Each gets `OK` once it's saved, or if it has nothing to change. After `ERR try_later` it may or may
 not have been saved, so send it again. A name that no ranker has had gets `ERR unknown`, pausing the
-baseline gets `ERR baseline`, and pausing or resuming a retired ranker gets `ERR retired`.
+baseline gets `ERR baseline`, and pausing or resuming a retired ranker gets `ERR retired`. A command
+that gets one of those three makes no difference to any later one.
 
 **The baseline** is sent every search, along with one other active ranker, drawn by the weight of
 their contest. With nobody to meet, it answers alone. While it has no worker, or they're all passed

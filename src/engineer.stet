@@ -51,7 +51,10 @@ fn save_command(command: Command) {
   state.save((saved, tx) => {
     tx.allow_when_full()  // Searches go on without room, so a broken ranker would too.
     saved.apply(command)
-  })
+  }) catch refusal {
+    if refusal is not :try_later { Unconfirmed.remove(command) }
+    fail refusal
+  }
 
   Unconfirmed.remove(command)
 }
