@@ -225,6 +225,14 @@ any one update of the saved data.
   data. Passing them on to the choice, judging who's connected or stalled, taking turns and sending the
   jobs are only tested.
 
+**Spares and answers**
+- Giving out spares adds nothing that a search waits for, and changes no worker's jobs, stall or place
+  in line. Who gets one, and that it's sent, are only tested.
+- A worker's answer fills only the job whose number it gives, and only if that worker still owes it. Any
+  other answer, such as one to a spare, fills no job and doesn't change who's answering.
+- An answer to a spare that the worker still holds ends its stall.
+- Each new job number is below 2^53. That they don't repeat, even after a restart, is only tested.
+
 **Retirement**
 - A ranker isn't judged to be clearly losing until it's at least 40 wins and 3.8 standard deviations
   behind. It always is if it has lost two to one over 1,000 or more decided searches. Ties and
@@ -243,6 +251,9 @@ any one update of the saved data.
 - A command succeeds only once the store has saved it, or if the saved data already agrees with it.
   It's only tested that an earlier command whose save failed can't undo it later, and that nothing but
   a command ends a pause or moves the baseline.
+- A command that gets `ERR try_later` is never taken off the record of saves that may be on the disk.
+  One that gets any other reply is taken off as often as it was put on. That a refused command then
+  makes no difference to later ones is only tested.
 - A verdict in `STANDINGS` follows the test that retirement uses, and is `undecided` while the gap is
   under 40 wins. That each row shows the right tally is only tested.
 
@@ -251,8 +262,9 @@ change" or "every change", and that wins and losses agree. Some of their proofs 
 relay, so these checks also guard data that was saved earlier.
 
 **Only tested:** everything else. That includes sign-in, that valid searches, clicks and commands are
-accepted, the odds of a wrong retirement (over the first 5,000 decided searches), and that confirmed
-clicks survive crashes and races. Generated experiments compare three things with a plain model:
+accepted, the odds of a wrong retirement (over the first 5,000 decided searches), that confirmed
+clicks survive crashes and races, that a lone ranker recovers from brief freezes, and what a crashing
+worker costs. Generated experiments compare three things with a plain model:
 - the tallies, with three rankers, pins, late answers, commands and power failures
 - when a loser is retired, as workers hang, recover and leave, and rankers are paused
-- who gets each search, as all that happens and the baseline moves too
+- who gets each search and each spare, as all that happens and the baseline moves too

@@ -43,7 +43,11 @@ pub fn Health.record_answer(edit self, ranking: Ranking, stint: Stint) {
 }
 
 // This too is only for an answer that came in time.
-pub fn Health.record_spare_answer(edit self) { @timeouts_in_a_row = 0 }
+pub fn Health.record_spare_answer(edit self) {
+  claim not @is_stalled() and @answering_in == old @answering_in
+
+  @timeouts_in_a_row = 0
+}
 
 pub fn Health.record_timeout(edit self, now: MonotonicTime) {
   claim @answering_in is none

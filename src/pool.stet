@@ -249,6 +249,13 @@ fn Pool.give_spares(
   now: MonotonicTime,
   timeout: Duration,
 ) {
+  // Spares give no search anything to wait for, and change nothing that workers are chosen by.
+  claim identical(@jobs, old @jobs) and identical(@rankers, old @rankers)
+  claim every id: WorkerId {
+    identical(@workers.get(id)?.owed, (old @workers).get(id)?.owed)
+      and @workers.get(id)?.health == (old @workers).get(id)?.health
+  }
+
   unsent = Frozen.of(query)
   for worker in @rankers.at(ranker).filter(id => @workers.at(id).needs_spare(now)) {
     job = @next_job_id()
@@ -262,6 +269,8 @@ fn Worker.needs_spare(self, now: MonotonicTime) -> Bool {
 }
 
 fn Pool.next_job_id(edit self) -> JobId {
+  claim 0 <= Int(result) < 1 << 53
+
   @last_job_number = (@last_job_number + 1) % job_numbers
   JobId(@last_job_number)
 }
@@ -376,6 +385,25 @@ fn Pool.take_answer(
   ranking: Ranking,
   now: MonotonicTime,
 ) {
+  // An answer fills only the job that it names, and only if this worker still owes that.
+  claim every other: JobId {
+    @jobs.get(other) == (old @jobs).get(other)
+      or (other == job and (old @workers).at(id).owed.has(job))
+  }
+
+  // Any other answer, such as a spare's, doesn't change who's answering.
+  claim if not (old @workers).at(id).owed.has(job) {
+    every worker: WorkerId {
+      @workers.get(worker)?.health.answering_in == (old @workers).get(worker)?.health.answering_in
+    }
+  }
+
+  // An answer to the spare that it holds ends its stall.
+  claim if not (old @workers).at(id).owed.has(job)
+      and (old @workers).at(id).held_spare(now) == job {
+    not @workers.at(id).health.is_stalled()
+  }
+
   if @workers.at(id).owed.has(job) {
     @end_job(edit tx, job, :answered(ranking))
   } else if @workers.at(id).held_spare(now) == job {
