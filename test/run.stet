@@ -1,5 +1,6 @@
 // Runs the built relay on real sockets: a whole experiment with many front ends and a kill, the
-// largest requests that the protocol allows, and more open searches than fit in memory.
+// largest requests that the protocol allows, spares for many stalled workers, and more open
+// searches than fit in memory.
 //
 // It starts in an empty folder, with the program's path in PROGRAM and a free port in PORT.
 import exec
@@ -12,6 +13,7 @@ const ranker_token = "ranker-0123456789"
 const front_token = "front-end-0123456789"
 const engineer_token = "engineer-0123456789"
 const front_ends = 50
+const stalled_workers = 200
 
 fn port() -> net.Port { settings.port("PORT") else panic("PORT isn't set") }
 
@@ -154,6 +156,43 @@ fn run_experiment() {
   stop_relay(relay)
 }
 
+// Returns the number of the job that a worker crashes on.
+fn crash_on_job(edit site: Client, ranker: Str) -> Text {
+  var worker = Client("RANKER {ranker_token} {ranker}")
+  site.connection.send("SEARCH 2 shoes\n")
+  site.connection.flush()
+  worker.receive().words().get(1) else panic("the job has no number")
+}
+
+fn send_many_spares() {
+  var numbers = Set<Text>()
+  for _ in 0..2 {
+    relay = start_relay()
+    var site = Client("FRONTEND {front_token}")
+    numbers.add(crash_on_job(edit site, "crasher"))
+    expect_same(site.receive(), "ERR timed_out")
+
+    // These all start out stalled, so one gets the search, and the rest get spares.
+    var workers = List.filled_by(stalled_workers, _ => Client("RANKER {ranker_token} crasher"))
+    text = "q".repeat(4_096)
+    site.connection.send("SEARCH 100 {text}\n")
+    site.connection.flush()
+    for at in reverse 0..workers.size {
+      line = workers[at].receive()
+      job = line.words().get(1) else panic("the job has no number")
+      expect_same(line, "RANK {job} 100 {text}")
+      numbers.add(job)
+      workers[at].connection.send("RANKED {job} {longest_ranking("w{at}-")}\n")
+      workers[at].connection.flush()
+    }
+
+    expect_same(site.receive().words().list()[2..].join(" "), longest_ranking("w0-"))
+    _ = exec.stop(relay, :kill, 10s)
+  }
+
+  expect_same("{numbers.size} job numbers", "{2 * (stalled_workers + 1)} job numbers")
+}
+
 fn fill_memory() {
   relay = start_relay(memory: "64M", click_window: "1h")
   ranking = longest_ranking("f")
@@ -184,5 +223,6 @@ fn stop_relay(relay: exec.Child) {
 
 fn main() {
   run_experiment()
+  send_many_spares()
   fill_memory()
 }
