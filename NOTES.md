@@ -5,9 +5,9 @@
   they would be without spares. So a worker that holds one can still be given a job, if its whole ranker
   is stalled or a rival has come back. The relay never waits for the spare, but a worker that does its
   work in order will finish that first.
-- **What if a ranker returns the pinned result itself?** The ticket for `PINNED` doesn't say. Here
-  it's left out of that answer, both for the picks (rule 1) and for counting the places that earn
-  credit (rule 9). So with `sale` pinned, `sale p` against `n m` credits one place, and not two.
+- **Should one search's spares be limited?** Every stalled worker that's due one gets it, so the
+  processor time for writing them adds up, and a search that comes just then shares it. The slowest
+  search took about 40 ms beside 1,000 stalled workers, and 170 ms beside 8,000, with the longest text.
 
 ## Rules that must always hold
 1. No result appears twice in a list.
@@ -34,6 +34,9 @@
 17. A list holds only its pin and results that were given for that very search. README.md gives the
     chance that a job number from before a restart clashes with a new one.
 18. A refused command leaves no trace, unless it got `ERR try_later`.
+19. If a ranker returns the pinned result itself, it's left out of that answer, both for the picks
+    (rule 1) and for counting the places that earn credit (rule 9). So with `sale` pinned, `sale p`
+    against `n m` credits one place, and not two.
 
 ## Other rules
 - If one ranker times out, the caller gets the other's list. If both do, it gets `ERR timed_out`.
@@ -60,7 +63,6 @@
 - An open search that was saved without a count of credited places credits its whole list.
 - Searches are tallied, and losers retired, about once a second. A winner has to be answering at one
   of those moments.
-- A search's reply waits for the disk, so that its id survives a crash.
 - While nothing can be saved, a ranker whose name is known can still sign in, but a new one can't,
   and timeouts go uncounted. A full disk doesn't stop tallies, retirements or engineers' commands
   while the store's own reserve lasts.

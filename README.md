@@ -67,7 +67,8 @@ Once the click window has closed:
 - **A front end** sends `SEARCH limit text`, and gets `RESULTS id result…`. Later, on any
   connection, it sends `CLICK id result`. A connection does one request at a time, so open several.
   The id is `-` if the search couldn't be saved, as when the disk or memory is full. Its results
-  are good, but it takes no clicks.
+  are good, but it takes no clicks. A reply waits for the disk, so that its id survives a crash. So a
+  disk that hangs, and doesn't fail, holds up every search for as long as it hangs.
 - **To show one result first,** a front end sends `PINNED result limit text` in place of `SEARCH`.
   That one list begins with the result, and the limit, which counts it, is from 2 to 100. Rankers
   get the usual job with the limit as it was given, and fill the places below. If their answers are
@@ -102,6 +103,10 @@ that gets one of those three makes no difference to any later one.
 **The baseline** is sent every search, along with one other active ranker, drawn by the weight of
 their contest. With nobody to meet, it answers alone. While it has no worker, or they're all passed
 over, the others meet each other. It's never retired, and for every other rule it counts as active.
+
+Make your production ranker the baseline. A rival loses nothing on a search that it answers with no
+results or lets time out, so it can win by skipping what it's bad at, and then retire a more useful
+ranker that isn't the baseline.
 
 **A rollback** is naming a retired ranker as the baseline, and is the only way out of retirement. Its
 workers may then sign in again. A former baseline is an ordinary active ranker, so it can be retired
