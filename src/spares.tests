@@ -197,16 +197,33 @@ type WorkerCount = Int where 2 <= it <= 5
 type Tenths = Int where 0 <= it <= 10
 type Freezes = List<(u8, Tenths, Tenths)> where it.size <= 5
 
-// The traffic takes two thirds of the workers' time, and every freeze is over within 2.5 s.
-test "whichever workers freeze, a ranker that can keep up is soon using them all, and failing nothing" (
-  workers: WorkerCount,
-  drawn: Freezes,
-) {
+// The traffic takes two thirds of the workers' time, so the jobs that pile up in a freeze take
+// twice as long again to clear. The relay gets one more second.
+fn check_freezes(workers: WorkerCount, drawn: Freezes) {
   freezes = drawn.map(((worker, begins, lasts)) => {
     Freeze { worker: Int(worker) % workers, begins: 100ms * begins, lasts: 500ms + 100ms * lasts }
   })
 
-  Traffic { workers, job_time: 40ms, gap: 60ms / workers, lasts: 6s, freezes }.expect_recovery_by(
-    5s
-  )
+  last_thaw = freezes.map(freeze => freeze.begins + freeze.lasts).max() else 0s
+  time_lost = Duration.from_ms(freezes.sum(freeze => freeze.lasts.ms())) / workers
+  recovered = last_thaw + min(time_lost, last_thaw) * 2 + 1s
+  Traffic {
+    workers,
+    job_time: 40ms,
+    gap: 60ms / workers,
+    lasts: recovered + 1s,
+    freezes,
+  }.expect_recovery_by(recovered)
+}
+
+test "whichever workers freeze, a ranker that can keep up is soon using them all, and failing nothing" (
+  workers: WorkerCount,
+  drawn: Freezes,
+) {
+  set_time_limit(120s)
+  check_freezes(workers, drawn)
+}
+
+test "it is after all its workers were frozen at once" {
+  check_freezes(2, [(0, 7, 10), (0, 0, 0), (1, 1, 10)])
 }
