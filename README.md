@@ -173,6 +173,15 @@ then the loser stays active, and the tallies go on. That's only checked when the
 decided. It stands if the winner hangs or leaves afterwards, or has hung with no job timed out yet,
 even if that leaves no ranker that works.
 
+## Limits
+
+- **A job can wait behind a spare.** The relay never waits for a spare, but a worker that holds one may
+  be given a job, if its whole ranker is stalled or a rival has come back. If it does its work in
+  order, it finishes the spare first.
+- **One search's spares have no limit.** Writing them takes processor time, which other searches
+  share. With the longest text, the slowest search took about 40 ms beside 1,000 stalled workers, and
+  170 ms beside 8,000.
+
 ## What's proved
 
 The proofs take the store and the random numbers on trust, and don't rule out a panic or a hang.
