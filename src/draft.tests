@@ -1,4 +1,4 @@
-import ./samples { ranking }
+import ./helpers/samples { ranking }
 
 // Shows the left ranker's picks as `<a`, and the right one's as `a>`.
 fn drafted(left: Str, right: Str, coins: [Side], limit: Size) -> Text {

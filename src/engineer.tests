@@ -3,12 +3,13 @@ import system { FakeDisk }
 import tasks
 import server/saved_state
 import server/scenarios { DiskFault, kill, power_loss, set_disk_fault, start, wait }
-import ./clients {
-  connect, report, send, engineer_token, id_in, quick_timeout, quick_window, red_token, results_in,
-  with_quick_relay, with_relay,
-}
 import ./commands { Saves }
-import ./sockets { Client, Fleet, front_ends, settle }
+import ./helpers/connections { connect, report, send }
+import ./helpers/relay {
+  engineer_token, id_in, quick_timeout, quick_window, red_token, results_in, with_quick_relay,
+  with_relay,
+}
+import ./helpers/sockets { Client, Fleet, front_ends, settle }
 
 const all_answer: [(Str, Str?)] = [("prod", "p q"), ("new", "n m"), ("alt", "a b")]
 

@@ -2,9 +2,10 @@
 import system { FakeDisk }
 import server/saved_state
 import server/scenarios
-import ./clients { connect, id_in, results_in, search, with_relay }
+import ./helpers/connections { connect, search }
+import ./helpers/relay { click_window, id_in, results_in, with_relay }
+import ./helpers/samples { answer_next_job }
 import ./pool { Seat, Workers }
-import ./samples { answer_next_job }
 
 // ## The coins
 

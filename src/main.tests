@@ -3,9 +3,11 @@ import tasks
 import server/scenarios {
   checkpoint, close, DiskFault, move_clock, power_loss, send_sigterm, set_disk_fault, start, wait,
 }
-import ./clients {
-  answer_next_job, blue_token, click_window, connect, engineer_token, front_token, id_in, post,
-  receive, red_token, report, results_in, search, send, send_last, with_relay,
+import ./helpers/connections {
+  answer_next_job, connect, post, receive, report, search, send, send_last,
+}
+import ./helpers/relay {
+  blue_token, click_window, engineer_token, front_token, id_in, red_token, results_in, with_relay,
 }
 
 with scenarios

@@ -1,4 +1,4 @@
-import ./samples { ask, ranking }
+import ./helpers/samples { ask, ranking }
 
 with Workers = new()
 

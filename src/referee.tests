@@ -1,13 +1,14 @@
 import system { FakeDisk }
 import server/saved_state
 import server/scenarios { wait }
-import ./clients {
-  id_in, quick_timeout, quick_window, report, results_in, with_quick_relay, with_relay,
+import ./helpers/connections { report }
+import ./helpers/relay {
+  id_in, quick_timeout, quick_window, results_in, with_quick_relay, with_relay,
 }
+import ./helpers/samples { answer, answer_next_job, ask }
+import ./helpers/sockets { Fleet, front_ends, settle }
 import ./pool { Workers }
-import ./samples { answer, answer_next_job, ask }
 import ./search { Search }
-import ./sockets { Fleet, front_ends, settle }
 import ./terms { Query }
 
 // Opens a search in which "new" beats "old".

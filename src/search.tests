@@ -1,4 +1,4 @@
-import ./samples { answer, ranking, silence }
+import ./helpers/samples { answer, ranking, silence }
 
 fn search_of(answers: Answers) -> Search { Search(answers, [:left, :right], 4) }
 

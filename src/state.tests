@@ -1,4 +1,4 @@
-import ./samples { answer }
+import ./helpers/samples { answer }
 import ./search { Verdict }
 
 test "a team that has used up its names can still use the old ones, and other teams go on" {

@@ -3,10 +3,11 @@ import fake_net
 import system { FakeDisk }
 import server/saved_state
 import server/scenarios { send_sigterm, start, wait }
-import ./clients { id_in, red_token, report, results_in, with_relay }
+import ./helpers/connections { report }
+import ./helpers/relay { id_in, red_token, results_in, with_relay }
+import ./helpers/samples { answer, ask }
+import ./helpers/sockets { Client, front_ends }
 import ./pool { Workers }
-import ./samples { ask }
-import ./sockets { Client, front_ends }
 import ./terms { Query }
 
 test "a prompt answer counts, even if the worker has more jobs than its socket holds"

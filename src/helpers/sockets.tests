@@ -1,9 +1,9 @@
-// Clients on plain sockets, for tests of pace and timing. A scene's own connections read whenever
-// they write, and linger for 100ms after each reply.
+// Clients on plain sockets, which read only when a test says so, and add no delay. Most scenes need
+// only a Fleet.
 import net
 import tasks
 import server/listener
-import ./clients { front_token, id_in, red_token, search_line }
+import ./relay { front_token, id_in, red_token, search_line }
 
 const never_woken = tasks.Notify.new()
 

@@ -1,11 +1,9 @@
 // Runs the real main with a front end that pins results.
 import tasks
 import server/scenarios { kill, move_clock, power_loss, start, wait, write_file }
-import ./clients {
-  connect, front_token, id_in, quick_window, receive, report, results_in, send, send_last,
-  with_quick_relay,
-}
-import ./sockets { Fleet }
+import ../helpers/connections { connect, receive, report, send, send_last }
+import ../helpers/relay { front_token, id_in, quick_window, results_in, with_quick_relay }
+import ../helpers/sockets { Fleet }
 
 with scenarios
 

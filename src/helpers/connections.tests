@@ -1,36 +1,8 @@
-// Helpers for the tests that run the real main on a simulated network, disk and clock.
+// A scene's own connections, which go by name. Use these to send raw bytes, to see the relay close
+// a connection, or inside `simulate`, and a Fleet otherwise. They read whenever they write, and
+// linger for 100ms after each reply, so they can't test pace or timing.
 import server/scenarios { close, write_bytes }
-import ./main
-
-pub const red_token = "red-team-0123456789"
-pub const blue_token = "blue-team-0123456789"
-pub const front_token = "front-end-0123456789"
-pub const engineer_token = "engineer-0123456789"
-
-pub const click_window = 2m
-
-pub fn with_relay(timeout: Duration = 2s, window: Duration = click_window, scene: fn()) {
-  scenarios.run(
-    main.main,
-    settings: [
-      "--listen",
-      "127.0.0.1:8090",
-      "--timeout",
-      "{timeout}",
-      "--click-window",
-      "{window}",
-      "RANKER_TOKENS=red:{red_token},blue:{blue_token}",
-      "FRONTEND_TOKENS=site:{front_token}",
-      "ENGINEER_TOKENS=ann:{engineer_token}",
-    ],
-    scene,
-  )
-}
-
-pub const quick_timeout = 200ms
-pub const quick_window = 3s
-
-pub fn with_quick_relay(scene: fn()) { with_relay(quick_timeout, quick_window, scene) }
+import ./relay { engineer_token, front_token, id_in, red_token }
 
 // Sends a line on the named connection, which stays open. Returns the reply, which is empty if
 // there wasn't one.
@@ -60,20 +32,8 @@ pub fn connect(rankers: [Str]) {
   for name in rankers { expect send(name, "RANKER {red_token} {name}") == "OK" }
 }
 
-// Returns the job's number in a RANK line, or the search's id in a RESULTS line.
-pub fn id_in(line: Str) -> Text { line.words().get(1) else panic("the line has no id") }
-
-pub fn results_in(line: Str) -> Text {
-  expect line.starts_with("RESULTS ")
-  line.words().list()[2..].join(" ")
-}
-
 pub fn answer_next_job(ranker: Str, results: Str) {
   expect post(ranker, "RANKED {id_in(receive(ranker))} {results}\n") == ""
-}
-
-pub fn search_line(limit: Int, pin: Str?) -> Text {
-  if pin is some(id) { "PINNED {id} {limit} shoes" } else { "SEARCH {limit} shoes" }
 }
 
 // Makes a search, with each of these rankers answering as given. Returns the reply.

@@ -1,8 +1,8 @@
 // Values and helpers for the tests that need no server.
-import ./pool { Seat }
-import ./search { Answer }
-import ./tally { Tally }
-import ./terms { Query, RankerName, Ranking, ResultId }
+import ../pool { Seat }
+import ../search { Answer }
+import ../tally { Tally }
+import ../terms { Query, RankerName, Ranking, ResultId }
 
 pub fn ranking(words: Str) -> List<ResultId> { words.words().map(word => ResultId(word)) }
 

@@ -1,7 +1,7 @@
 // Runs the real main with a worker that keeps its answers through a restart of the relay.
 import server/scenarios { DiskFault, kill, power_loss, send_sigterm, set_disk_fault, start }
-import ./clients { id_in, results_in, with_quick_relay }
-import ./sockets { Fleet }
+import ../helpers/relay { id_in, results_in, with_quick_relay }
+import ../helpers/sockets { Fleet }
 
 with scenarios
 

@@ -1,7 +1,8 @@
 // Which clicks earn credit when one ranker returns more results than the other.
 import server/scenarios { kill, move_clock, start, wait, write_file }
-import ./clients { id_in, quick_window, report, results_in, with_quick_relay }
-import ./sockets { Fleet }
+import ../helpers/connections { report }
+import ../helpers/relay { id_in, quick_window, results_in, with_quick_relay }
+import ../helpers/sockets { Fleet }
 
 with scenarios
 

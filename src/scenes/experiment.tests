@@ -1,8 +1,7 @@
 // Runs generated experiments through the real main, beside a plain model of the spec.
 import server/scenarios { close, power_loss, start, wait }
-import ./clients {
-  click_window, connect, id_in, post, receive, report, results_in, search_line, send, with_relay,
-}
+import ../helpers/connections { connect, post, receive, report, search, send }
+import ../helpers/relay { click_window, id_in, results_in, search_line, with_relay }
 
 with scenarios
 

@@ -1,9 +1,10 @@
 // Runs the real main with workers that hang.
 import server/scenarios { kill, start, wait }
-import ./clients {
-  engineer_token, front_token, quick_timeout, report, results_in, with_quick_relay, with_relay,
+import ../helpers/connections { report }
+import ../helpers/relay {
+  engineer_token, front_token, quick_timeout, results_in, with_quick_relay, with_relay,
 }
-import ./sockets { Client, Fleet, front_ends, settle }
+import ../helpers/sockets { Client, Fleet, front_ends, settle }
 
 with scenarios
 

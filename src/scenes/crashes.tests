@@ -1,7 +1,8 @@
 // Runs the real main with workers whose connections end while they hold work.
 import server/scenarios { kill, start, wait }
-import ./clients { report, results_in, with_quick_relay }
-import ./sockets { Fleet, settle }
+import ../helpers/connections { report }
+import ../helpers/relay { results_in, with_quick_relay }
+import ../helpers/sockets { Fleet, settle }
 
 with scenarios
 

@@ -1,10 +1,11 @@
 // Runs the real main with a ranker that answers alone, and workers that stall and recover.
 import tasks
 import server/scenarios { wait }
-import ./clients {
-  front_token, id_in, quick_timeout, quick_window, red_token, report, results_in, with_quick_relay,
+import ../helpers/connections { report }
+import ../helpers/relay {
+  front_token, id_in, quick_timeout, quick_window, red_token, results_in, with_quick_relay,
 }
-import ./sockets { Client, Fleet, settle }
+import ../helpers/sockets { Client, Fleet, settle }
 
 with scenarios
 
