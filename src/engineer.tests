@@ -6,52 +6,10 @@ import server/scenarios { DiskFault, kill, power_loss, set_disk_fault, start, wa
 import ./commands { Saves }
 import ./helpers/connections { connect, report, send }
 import ./helpers/relay {
-  engineer_token, id_in, quick_timeout, quick_window, red_token, results_in, with_quick_relay,
-  with_relay,
+  engineer_token, id_in, quick_timeout, quick_window, red_token, results_in, sorted_results,
+  wait_for_tallies, with_quick_relay, with_relay,
 }
-import ./helpers/sockets { Client, Fleet, front_ends, settle }
-
-const all_answer: [(Str, Str?)] = [("prod", "p q"), ("new", "n m"), ("alt", "a b")]
-
-// Some rankers, a front end, and an engineer who keeps one connection.
-type Lab { fleet: Fleet, engineer: Client }
-
-fn Lab.new(rankers: [Str]) -> Lab {
-  Lab { fleet: Fleet(rankers), engineer: Client("ENGINEER {engineer_token}") }
-}
-
-fn Lab.send(edit self, request: Str) -> Text { @engineer.request(request) }
-
-fn Lab.rows(edit self, request: Str) -> List<Text> {
-  count = @send(request).strip_prefix("OK ")?.to_int() else panic("that's not a listing")
-  var rows = List<Text>()
-  for _ in 0..count { rows.push(@engineer.receive()) }
-
-  rows
-}
-
-// Returns how this ranker's row in RANKERS ends.
-fn Lab.status(edit self, name: Str) -> Text {
-  rows = @rows("RANKERS")
-  row = rows.first_where(line => line.starts_with("{name} ")) else panic("it has no row")
-  row.words().last() else panic("the row is empty")
-}
-
-// Makes this many searches, and returns each one's results in alphabetical order.
-fn Lab.lists(edit self, count: Size) -> List<Text> {
-  List.filled_by(count, _ => sorted_results(@fleet.search(all_answer).reply))
-}
-
-fn sorted_results(reply: Str) -> Text { results_in(reply).words().list().sorted().join(" ") }
-
-fn Lab.search_and_click(edit self, count: Size, clicked: Str) {
-  for _ in 0..count {
-    id = id_in(@fleet.search(all_answer).reply)
-    expect @fleet.site.request("CLICK {id} {clicked}") == "OK"
-  }
-}
-
-fn wait_for_tallies() { wait(quick_window + 2s) }
+import ./helpers/sockets { all_answer, Client, Fleet, front_ends, new_hangs, settle }
 
 // ## Pausing
 
@@ -60,32 +18,32 @@ test "a paused ranker gets no searches, and neither retires nor is retired until
   with_quick_relay(() => {
     (clicked, counts, winner, loser) =
       each(("p", "wins=0 losses=60", "prod", "new"), ("n", "wins=60 losses=0", "new", "prod"))
-    var lab = Lab(["prod", "new"])
-    lab.search_and_click(60, clicked)
-    expect lab.send("PAUSE new") == "OK"
-    expect lab.rows("CONTESTS new").is_empty()
+    var fleet = Fleet(["prod", "new"])
+    fleet.search_and_click(60, clicked)
+    expect fleet.command("PAUSE new") == "OK"
+    expect fleet.rows("CONTESTS new").is_empty()
     for _ in 0..10 {
-      made = lab.fleet.search(all_answer)
+      made = fleet.search(all_answer)
       expect results_in(made.reply) == "p q" and not made.jobs.has("new")
     }
 
     wait_for_tallies()
-    expect lab.rows("CONTESTS new") == ["prod {counts} ties=0 unclicked=0"]
-    expect lab.rows("RANKERS")
+    expect fleet.rows("CONTESTS new") == ["prod {counts} ties=0 unclicked=0"]
+    expect fleet.rows("RANKERS")
       == ["new workers=1 timeouts=0 paused", "prod workers=1 timeouts=0 active"]
 
-    expect lab.send("RESUME new") == "OK"
+    expect fleet.command("RESUME new") == "OK"
     wait(2s)
     if winner == "new" {
-      expect lab.status(loser) == "active"
-      expect lab.lists(1) == ["n p"]
+      expect fleet.status(loser) == "active"
+      expect fleet.lists(1) == ["n p"]
       wait(2s)
     }
 
-    expect lab.status(loser) == "retired_by={winner}"
+    expect fleet.status(loser) == "retired_by={winner}"
     for verb in ["PAUSE", "RESUME"] {
-      expect lab.send("{verb} {loser}") == "ERR retired"
-      expect lab.send("{verb} nope") == "ERR unknown"
+      expect fleet.command("{verb} {loser}") == "ERR retired"
+      expect fleet.command("{verb} nope") == "ERR unknown"
     }
   })
 }
@@ -93,63 +51,57 @@ test "a paused ranker gets no searches, and neither retires nor is retired until
 test "a paused ranker finishes its job and may sign in, but isn't asked even as the last one"
     with scenarios {
   with_quick_relay(() => {
-    var lab = Lab(["prod", "new"])
-    lab.fleet.site.send("SEARCH 2 shoes")
+    var fleet = Fleet(["prod", "new"])
+    fleet.site.send("SEARCH 2 shoes")
     settle()
-    expect lab.send("PAUSE new") == "OK"
+    expect fleet.command("PAUSE new") == "OK"
     for (name, results) in [("prod", "p q"), ("new", "n m")] {
-      lab.fleet.answer(name, lab.fleet.poll_job(name) else panic("it wasn't asked"), results)
+      fleet.answer(name, fleet.poll_job(name) else panic("it wasn't asked"), results)
     }
 
-    reply = lab.fleet.site.receive()
+    reply = fleet.site.receive()
     expect sorted_results(reply) == "n p"
-    expect lab.fleet.site.request("CLICK {id_in(reply)} n") == "OK"
+    fleet.click(reply, "n")
 
-    lab.fleet.leave("prod")
-    lab.fleet.join("spare", "new")
-    expect lab.fleet.site.request("SEARCH 2 shoes") == "ERR no_rankers"
+    fleet.leave("prod")
+    fleet.join("second", "new")
+    expect fleet.site.request("SEARCH 2 shoes") == "ERR no_rankers"
     wait_for_tallies()
-    expect lab.rows("CONTESTS new") == ["prod wins=1 losses=0 ties=0 unclicked=0"]
-    expect lab.rows("RANKERS").has("new workers=2 timeouts=0 paused")
+    expect fleet.rows("CONTESTS new") == ["prod wins=1 losses=0 ties=0 unclicked=0"]
+    expect fleet.rows("RANKERS").has("new workers=2 timeouts=0 paused")
   })
 }
 
 // ## Coming back from a pause
 
 const comebacks: [Str] = ["RESUME new", "BASELINE new"]
-const new_hangs: [(Str, Str?)] = [("prod", "p q"), ("new", none)]
-
-fn Lab.status_soon(edit self, name: Str) -> Text {
-  wait(2s)
-  @status(name)
-}
 
 test "a winner that's back from a pause retires nobody until it answers a new search"
     with scenarios {
   with_quick_relay(() => {
-    var lab = Lab(["prod", "new"])
-    lab.search_and_click(60, "n")
-    expect lab.send("PAUSE new") == "OK"
-    expect lab.rows("CONTESTS new").is_empty()
+    var fleet = Fleet(["prod", "new"])
+    fleet.search_and_click(60, "n")
+    expect fleet.command("PAUSE new") == "OK"
+    expect fleet.rows("CONTESTS new").is_empty()
     wait_for_tallies()
 
-    expect lab.send(each(comebacks)) == "OK"
-    expect lab.status_soon("prod") == "active"
-    expect results_in(lab.fleet.search(new_hangs).reply) == "p q"
-    expect lab.status_soon("prod") == "active"
-    expect lab.lists(1) == ["n p"]
-    expect lab.status_soon("prod") == "retired_by=new"
+    expect fleet.command(each(comebacks)) == "OK"
+    expect fleet.status_soon("prod") == "active"
+    expect results_in(fleet.search(new_hangs).reply) == "p q"
+    expect fleet.status_soon("prod") == "active"
+    expect fleet.lists(1) == ["n p"]
+    expect fleet.status_soon("prod") == "retired_by=new"
   })
 }
 
 test "a command that ends no pause leaves the winner answering" with scenarios {
   with_quick_relay(() => {
-    var lab = Lab(["prod", "new"])
-    lab.search_and_click(60, "n")
-    expect lab.send(each(comebacks)) == "OK"
-    expect lab.rows("CONTESTS new").is_empty()
+    var fleet = Fleet(["prod", "new"])
+    fleet.search_and_click(60, "n")
+    expect fleet.command(each(comebacks)) == "OK"
+    expect fleet.rows("CONTESTS new").is_empty()
     wait(quick_window)
-    expect lab.status_soon("prod") == "retired_by=new"
+    expect fleet.status_soon("prod") == "retired_by=new"
   })
 }
 
@@ -165,61 +117,63 @@ test "a job that's held through a pause can stop its ranker answering, but can't
       (["n m"], none, "active"),
     ]
     (new_answers, held_answer, status) = each(endings)
-    var lab = Lab(["prod", "new"]), sites = front_ends(1)
-    lab.search_and_click(49, "n")
+    var fleet = Fleet(["prod", "new"]), sites = front_ends(1)
+    fleet.search_and_click(49, "n")
     sites[0].send("SEARCH 2 shoes")
     settle()
-    lab.fleet.answer("prod", lab.fleet.poll_job("prod") else panic("it wasn't asked"), "p q")
-    held = lab.fleet.poll_job("new") else panic("it wasn't asked")
+    fleet.answer("prod", fleet.poll_job("prod") else panic("it wasn't asked"), "p q")
+    held = fleet.poll_job("new") else panic("it wasn't asked")
 
-    for command in ["PAUSE new", each(comebacks)] { expect lab.send(command) == "OK" }
-    for results in new_answers { _ = lab.fleet.search([("prod", "p q"), ("new", results)]) }
-    if held_answer is some(results) { lab.fleet.answer("new", held, results) }
+    for command in ["PAUSE new", each(comebacks)] { expect fleet.command(command) == "OK" }
+    for results in new_answers { _ = fleet.search([("prod", "p q"), ("new", results)]) }
+    if held_answer is some(results) { fleet.answer("new", held, results) }
     expect sorted_results(sites[0].receive()) == if held_answer == "n m" { "n p" } else { "p q" }
 
     wait(10s)
-    expect lab.status_soon("prod") == status
+    expect fleet.status_soon("prod") == status
   })
 }
 
 test "a retirement that's saved just behind a pause and its end doesn't go by earlier answers"
     with scenarios {
   with_quick_relay(() => {
-    var lab = Lab(["prod", "new"]), colleague = Client("ENGINEER {engineer_token}")
-    lab.search_and_click(49, "n")
-    _ = lab.fleet.search(new_hangs)
+    var fleet = Fleet(["prod", "new"]), colleague = Client("ENGINEER {engineer_token}")
+    fleet.search_and_click(49, "n")
+    _ = fleet.search(new_hangs)
     wait_for_tallies()
 
     // Until the disk catches up, the referee sees a winner that's active and answering.
     set_disk_fault(:slow(2s))
-    lab.engineer.send("PAUSE new")
+    fleet.engineer.send("PAUSE new")
     settle()
     colleague.send(each(comebacks))
     settle()
-    expect lab.lists(1) == ["n p"]
-    expect lab.engineer.receive() == "OK" and colleague.receive() == "OK"
+    expect fleet.lists(1) == ["n p"]
+    expect fleet.engineer.receive() == "OK" and colleague.receive() == "OK"
     set_disk_fault(:ok)
 
     wait(10s)
-    expect lab.status("prod") == "active"
-    expect lab.lists(1) == ["n p"]
-    expect lab.status_soon("prod") == "retired_by=new"
+    expect fleet.status("prod") == "active"
+    expect fleet.lists(1) == ["n p"]
+    expect fleet.status_soon("prod") == "retired_by=new"
   })
 }
 
 test "a pause and its end leave a worker's stall, and its count of timeouts, as they were"
     with scenarios {
   with_quick_relay(() => {
-    var lab = Lab(["prod", "new"])
+    var fleet = Fleet(["prod", "new"])
     comeback = each(comebacks)
     for _ in 0..3 {
-      expect lab.fleet.search(new_hangs).jobs.has("new")
-      for command in ["NO_BASELINE", "PAUSE new", comeback] { expect lab.send(command) == "OK" }
+      expect fleet.search(new_hangs).jobs.has("new")
+      for command in ["NO_BASELINE", "PAUSE new", comeback] {
+        expect fleet.command(command) == "OK"
+      }
     }
 
-    expect lab.lists(1) == ["p q"]
+    expect fleet.lists(1) == ["p q"]
     wait(5s)
-    expect lab.lists(1) == ["n p"]
+    expect fleet.lists(1) == ["n p"]
   })
 }
 
@@ -227,121 +181,122 @@ test "a pause and its end leave a worker's stall, and its count of timeouts, as 
 
 test "every search goes to the baseline and one rival, until there's no baseline" with scenarios {
   with_quick_relay(() => {
-    var lab = Lab(["prod", "new", "alt"])
-    expect lab.send("STANDINGS") == "ERR no_baseline"
-    expect lab.send("BASELINE nope") == "ERR unknown"
-    for _ in 0..2 { expect lab.send("BASELINE prod") == "OK" }
-    expect lab.send("PAUSE prod") == "ERR baseline"
-    expect lab.send("RESUME prod") == "OK"
+    var fleet = Fleet(["prod", "new", "alt"])
+    expect fleet.command("STANDINGS") == "ERR no_baseline"
+    expect fleet.command("BASELINE nope") == "ERR unknown"
+    for _ in 0..2 { expect fleet.command("BASELINE prod") == "OK" }
+    expect fleet.command("PAUSE prod") == "ERR baseline"
+    expect fleet.command("RESUME prod") == "OK"
 
-    lists = lab.lists(200)
+    lists = fleet.lists(200)
     expect lists.all(list => list is "n p" | "a p")
     expect 60 <= lists.count(list => list == "n p") <= 140
-    expect lab.rows("STANDINGS")
+    expect fleet.rows("STANDINGS")
       == ["alt wins=0 losses=0 verdict=undecided", "new wins=0 losses=0 verdict=undecided"]
 
-    for _ in 0..2 { expect lab.send("NO_BASELINE") == "OK" }
-    expect lab.status("prod") == "active"
-    expect lab.lists(200).has("a n")
+    for _ in 0..2 { expect fleet.command("NO_BASELINE") == "OK" }
+    expect fleet.status("prod") == "active"
+    expect fleet.lists(200).has("a n")
 
-    expect lab.fleet.site.request("PAUSE new") == "ERR bad_line"
-    expect lab.status("new") == "active"
+    expect fleet.site.request("PAUSE new") == "ERR bad_line"
+    expect fleet.status("new") == "active"
   })
 }
 
 test "the baseline retires a rival that it beats, and then answers alone" with scenarios {
   with_quick_relay(() => {
-    var lab = Lab(["prod", "new"])
-    expect lab.send("BASELINE prod") == "OK"
-    lab.search_and_click(49, "p")
+    var fleet = Fleet(["prod", "new"])
+    expect fleet.command("BASELINE prod") == "OK"
+    fleet.search_and_click(49, "p")
     wait_for_tallies()
-    expect lab.status("new") == "retired_by=prod"
-    expect results_in(lab.fleet.search([("prod", "p q")]).reply) == "p q"
+    expect fleet.status("new") == "retired_by=prod"
+    expect results_in(fleet.search([("prod", "p q")]).reply) == "p q"
   })
 }
 
 test "a beaten baseline is retired only once it's replaced, and a rollback brings it back"
     with scenarios {
   with_quick_relay(() => {
-    var lab = Lab(["prod", "new"])
-    expect lab.send("BASELINE prod") == "OK"
-    lab.search_and_click(48, "n")
+    var fleet = Fleet(["prod", "new"])
+    expect fleet.command("BASELINE prod") == "OK"
+    fleet.search_and_click(48, "n")
     wait_for_tallies()
-    expect lab.rows("STANDINGS") == ["new wins=48 losses=0 verdict=undecided"]
-    lab.search_and_click(1, "n")
+    expect fleet.rows("STANDINGS") == ["new wins=48 losses=0 verdict=undecided"]
+    fleet.search_and_click(1, "n")
     wait_for_tallies()
-    expect lab.rows("STANDINGS") == ["new wins=49 losses=0 verdict=better"]
+    expect fleet.rows("STANDINGS") == ["new wins=49 losses=0 verdict=better"]
     wait(2s)
-    expect lab.rows("RANKERS").has("prod workers=1 timeouts=0 baseline")
+    expect fleet.rows("RANKERS").has("prod workers=1 timeouts=0 baseline")
 
-    expect lab.send("BASELINE new") == "OK"
+    expect fleet.command("BASELINE new") == "OK"
     wait(2s)
-    expect lab.status("prod") == "retired_by=new"
-    expect lab.fleet.receive("prod") == "ERR retired"
-    expect lab.rows("STANDINGS") == ["prod wins=0 losses=49 verdict=worse"]
+    expect fleet.status("prod") == "retired_by=new"
+    expect fleet.receive("prod") == "ERR retired"
+    expect fleet.rows("STANDINGS") == ["prod wins=0 losses=49 verdict=worse"]
 
-    lab.fleet.leave("new")
-    expect lab.fleet.site.request("SEARCH 2 shoes") == "ERR no_rankers"
-    expect lab.send("RESUME prod") == "ERR retired"
-    expect lab.send("BASELINE prod") == "OK"
-    lab.fleet.join("prod", "prod")
-    expect results_in(lab.fleet.search(all_answer).reply) == "p q"
-    expect lab.rows("CONTESTS prod") == ["new wins=0 losses=49 ties=0 unclicked=0"]
+    fleet.leave("new")
+    expect fleet.site.request("SEARCH 2 shoes") == "ERR no_rankers"
+    expect fleet.command("RESUME prod") == "ERR retired"
+    expect fleet.command("BASELINE prod") == "OK"
+    fleet.join("prod", "prod")
+    expect results_in(fleet.search(all_answer).reply) == "p q"
+    expect fleet.rows("CONTESTS prod") == ["new wins=0 losses=49 ties=0 unclicked=0"]
   })
 }
 
 test "a worker that's rolled back before it could be told that it was retired goes on working"
     with scenarios {
   with_quick_relay(() => {
-    var lab = Lab(["prod", "new"]), sites = front_ends(20)
-    lab.search_and_click(49, "n")
+    var fleet = Fleet(["prod", "new"]), sites = front_ends(20)
+    fleet.search_and_click(49, "n")
 
     // These fill the socket of "prod", which doesn't read them yet.
     for edit site in sites {
       site.send("SEARCH 2 {"q".repeat(4_096)}")
       wait(5ms)
-      while lab.fleet.poll_job("new") is some(job) { lab.fleet.answer("new", job, "n m") }
+      while fleet.poll_job("new") is some(job) { fleet.answer("new", job, "n m") }
     }
 
     wait_for_tallies()
-    expect lab.rows("RANKERS").has("prod workers=1 timeouts=20 retired_by=new")
-    expect lab.send("BASELINE prod") == "OK"
+    expect fleet.rows("RANKERS").has("prod workers=1 timeouts=20 retired_by=new")
+    expect fleet.command("BASELINE prod") == "OK"
 
-    while lab.fleet.poll_job("prod") is not none { settle() }
+    while fleet.poll_job("prod") is not none { settle() }
     wait(5s)
-    expect lab.lists(5).all(list => list == "n p")
+    expect fleet.lists(5).all(list => list == "n p")
   })
 }
 
 test "the baseline and a pause survive a crash, and a paused ranker can become the baseline"
     with scenarios {
   with_quick_relay(() => {
-    var lab = Lab(["prod", "new", "alt"])
-    for command in ["BASELINE prod", "PAUSE alt"] { expect lab.send(command) == "OK" }
+    var fleet = Fleet(["prod", "new", "alt"])
+    for command in ["BASELINE prod", "PAUSE alt"] { expect fleet.command(command) == "OK" }
     if each(true, false) { kill() } else { power_loss() }
     start([])
 
-    lab = Lab([])
-    expect lab.rows("RANKERS") == [
+    fleet = Fleet([])
+    expect fleet.rows("RANKERS") == [
       "alt workers=0 timeouts=0 paused",
       "new workers=0 timeouts=0 active",
       "prod workers=0 timeouts=0 baseline",
     ]
 
-    lab = Lab(["prod", "new", "alt"])
-    expect lab.lists(20).all(list => list == "n p")
-    expect lab.send("BASELINE alt") == "OK"
-    expect ["alt", "new", "prod"].map(name => lab.status(name)) == ["baseline", "active", "active"]
-    expect lab.lists(20).all(list => list is "a n" | "a p")
+    fleet = Fleet(["prod", "new", "alt"])
+    expect fleet.lists(20).all(list => list == "n p")
+    expect fleet.command("BASELINE alt") == "OK"
+    expect ["alt", "new", "prod"].map(name => fleet.status(name))
+      == ["baseline", "active", "active"]
+    expect fleet.lists(20).all(list => list is "a n" | "a p")
   })
 }
 
 test "the others meet while the baseline is passed over or away" with scenarios {
   with_quick_relay(() => {
-    var lab = Lab(["prod", "new", "alt"])
-    expect lab.send("BASELINE prod") == "OK"
+    var fleet = Fleet(["prod", "new", "alt"])
+    expect fleet.command("BASELINE prod") == "OK"
     for at in 0..20 {
-      made = lab.fleet.search([("prod", none), ("new", "n m"), ("alt", "a b")])
+      made = fleet.search([("prod", none), ("new", "n m"), ("alt", "a b")])
       if at < 3 {
         expect made.delay >= quick_timeout and results_in(made.reply) is "n m" | "a b"
       } else {
@@ -350,26 +305,26 @@ test "the others meet while the baseline is passed over or away" with scenarios 
     }
 
     wait(6s)
-    expect lab.lists(20).all(list => list is "n p" | "a p")
-    lab.fleet.leave("prod")
-    expect lab.lists(20).all(list => list == "a n")
+    expect fleet.lists(20).all(list => list is "n p" | "a p")
+    fleet.leave("prod")
+    expect fleet.lists(20).all(list => list == "a n")
   })
 }
 
 test "the standings have paused rankers, and searches from before the baseline was named"
     with scenarios {
   with_quick_relay(() => {
-    var lab = Lab(["prod", "new"])
-    lab.search_and_click(3, "n")
-    lab.search_and_click(1, "p")
-    lab.fleet.join("alt", "alt")
+    var fleet = Fleet(["prod", "new"])
+    fleet.search_and_click(3, "n")
+    fleet.search_and_click(1, "p")
+    fleet.join("alt", "alt")
     wait_for_tallies()
 
-    for command in ["PAUSE new", "BASELINE prod"] { expect lab.send(command) == "OK" }
-    expect lab.rows("STANDINGS")
+    for command in ["PAUSE new", "BASELINE prod"] { expect fleet.command(command) == "OK" }
+    expect fleet.rows("STANDINGS")
       == ["alt wins=0 losses=0 verdict=undecided", "new wins=3 losses=1 verdict=undecided"]
-    expect lab.send("BASELINE alt") == "OK"
-    expect lab.rows("STANDINGS")
+    expect fleet.command("BASELINE alt") == "OK"
+    expect fleet.rows("STANDINGS")
       == ["new wins=0 losses=0 verdict=undecided", "prod wins=0 losses=0 verdict=undecided"]
   })
 }
@@ -379,24 +334,24 @@ test "the standings have paused rankers, and searches from before the baseline w
 test "while saves fail, a change gets try_later, and any other command its usual reply"
     with scenarios {
   with_quick_relay(() => {
-    var lab = Lab(["prod", "new", "alt"])
+    var fleet = Fleet(["prod", "new", "alt"])
     for command in ["BASELINE alt", "BASELINE prod", "PAUSE alt"] {
-      expect lab.send(command) == "OK"
+      expect fleet.command(command) == "OK"
     }
 
     set_disk_fault(each(DiskFault.full, DiskFault.error))
-    expect lab.send("PAUSE new") == "ERR try_later"
+    expect fleet.command("PAUSE new") == "ERR try_later"
     for command in ["BASELINE prod", "RESUME prod", "PAUSE alt"] {
-      expect lab.send(command) == "OK"
+      expect fleet.command(command) == "OK"
     }
 
-    expect lab.send("PAUSE prod") == "ERR baseline"
-    expect lab.send("BASELINE nope") == "ERR unknown"
+    expect fleet.command("PAUSE prod") == "ERR baseline"
+    expect fleet.command("BASELINE nope") == "ERR unknown"
 
     set_disk_fault(:ok)
     wait(1m)
-    expect lab.send("PAUSE new") == "OK"
-    expect lab.lists(1) == ["p q"]
+    expect fleet.command("PAUSE new") == "OK"
+    expect fleet.lists(1) == ["p q"]
   })
 }
 
@@ -413,34 +368,34 @@ const undoings: [(Str, Str, Str)] = [
 fn status_after_crash(name: Str) -> Text {
   kill()
   start([])
-  var lab = Lab([])
-  lab.status(name)
+  var fleet = Fleet([])
+  fleet.status(name)
 }
 
 test "a command has to be saved again if one that undoes it may have been" with scenarios {
   with_quick_relay(() => {
     (wanted, undoing, status) = each(undoings)
-    var lab = Lab(["prod", "new"])
-    expect lab.send(wanted) == "OK"
+    var fleet = Fleet(["prod", "new"])
+    expect fleet.command(wanted) == "OK"
 
     set_disk_fault(:error)
-    for command in [undoing, wanted] { expect lab.send(command) == "ERR try_later" }
+    for command in [undoing, wanted] { expect fleet.command(command) == "ERR try_later" }
     set_disk_fault(:ok)
     wait(1m)
-    expect lab.send(wanted) == "OK" and status_after_crash("new") == status
+    expect fleet.command(wanted) == "OK" and status_after_crash("new") == status
   })
 }
 
 test "a command waits its turn if one that undoes it is being saved" with scenarios {
   with_quick_relay(() => {
     (wanted, undoing, status) = each(undoings)
-    var lab = Lab(["prod", "new"]), colleague = Client("ENGINEER {engineer_token}")
-    expect lab.send(wanted) == "OK"
+    var fleet = Fleet(["prod", "new"]), colleague = Client("ENGINEER {engineer_token}")
+    expect fleet.command(wanted) == "OK"
 
     set_disk_fault(:slow(1s))
     colleague.send(undoing)
     settle()
-    reply = lab.send(wanted)
+    reply = fleet.command(wanted)
     expect colleague.receive() == "OK"
     set_disk_fault(:ok)
     pauses_baseline = wanted == "PAUSE new" and undoing == "BASELINE new"
@@ -452,16 +407,16 @@ test "a command waits its turn if one that undoes it is being saved" with scenar
 test "a pause that lost a race to a baseline doesn't make a later command need the disk"
     with scenarios {
   with_quick_relay(() => {
-    var lab = Lab(["prod"]), colleague = Client("ENGINEER {engineer_token}")
+    var fleet = Fleet(["prod"]), colleague = Client("ENGINEER {engineer_token}")
     set_disk_fault(:slow(1s))
     colleague.send("BASELINE prod")
     settle()
-    expect lab.send("PAUSE prod") == "ERR baseline" and colleague.receive() == "OK"
+    expect fleet.command("PAUSE prod") == "ERR baseline" and colleague.receive() == "OK"
 
     set_disk_fault(:error)
-    expect lab.fleet.search(all_answer).reply == "RESULTS - p q"
-    for command in ["RESUME prod", "BASELINE prod"] { expect lab.send(command) == "OK" }
-    expect lab.send("NO_BASELINE") == "ERR try_later"
+    expect fleet.search(all_answer).reply == "RESULTS - p q"
+    for command in ["RESUME prod", "BASELINE prod"] { expect fleet.command(command) == "OK" }
+    expect fleet.command("NO_BASELINE") == "ERR try_later"
   })
 }
 
@@ -477,7 +432,7 @@ table Order     | line: Str {
 }
 
 // Returns the reply that RANKERS alone calls for, or none if the command has something to change.
-fn Lab.reply_without_saving(edit self, order: Order) -> Str? {
+fn Fleet.reply_without_saving(edit self, order: Order) -> Str? {
   (verb, named) = order.line.cut(' ')
   name = named else {
     return if @rows("RANKERS").any(row => row.ends_with(" baseline")) { none } else { "OK" }
@@ -493,23 +448,23 @@ fn Lab.reply_without_saving(edit self, order: Order) -> Str? {
 }
 
 // Leaves the retirement of "prod" waiting for a slow disk.
-fn Lab.begin_retirement(edit self) {
+fn Fleet.begin_retirement(edit self) {
   @search_and_click(49, "n")
-  _ = @fleet.search(new_hangs)
+  _ = @search(new_hangs)
   wait_for_tallies()
 
   set_disk_fault(:slow(2s))
-  @fleet.site.send("SEARCH 2 shoes")
-  for name in ["prod", "new"] { @fleet.answer(name, id_in(@fleet.receive(name)), "x") }
+  @site.send("SEARCH 2 shoes")
+  for name in ["prod", "new"] { @answer(name, id_in(@receive(name)), "x") }
   wait(1_100ms)
 }
 
 // Each of these commands is sent before the first is saved, and none of their saves fails. Returns
 // their replies.
 fn check_race(race: [Order], races_retirement: Bool) -> List<Text> {
-  var lab = Lab(["prod", "new"])
+  var fleet = Fleet(["prod", "new"])
   var colleagues = race.map(_ => Client("ENGINEER {engineer_token}"))
-  if races_retirement { lab.begin_retirement() }
+  if races_retirement { fleet.begin_retirement() }
   set_disk_fault(:slow(2s), optional: true)
   for at, order in race {
     colleagues[at].send(order.line)
@@ -526,7 +481,9 @@ fn check_race(race: [Order], races_retirement: Bool) -> List<Text> {
   set_disk_fault(:error)
   expect send("alt", "RANKER {red_token} alt") == "ERR try_later"
   for order in Order.all {
-    if lab.reply_without_saving(order) is some(reply) { expect lab.send(order.line) == reply }
+    if fleet.reply_without_saving(order) is some(reply) {
+      expect fleet.command(order.line) == reply
+    }
   }
 
   replies

@@ -3,7 +3,8 @@
 import net
 import tasks
 import server/listener
-import ./relay { front_token, id_in, red_token, search_line }
+import server/scenarios { wait }
+import ./relay { engineer_token, front_token, id_in, red_token, search_line, sorted_results }
 
 const never_woken = tasks.Notify.new()
 
@@ -42,16 +43,23 @@ pub fn front_ends(count: Size) -> List<Client> {
 // Gives the relay time to act on what was just sent.
 pub fn settle() { _ = tasks.sleep(10ms) }
 
-// A front end, and workers by names that the test gives them.
-pub type Fleet { pub site: Client, workers: Map<Text, Client> = Map() }
+// A front end, an engineer, and workers by names that the test gives them. A restart of the relay
+// ends their connections, so make a new one then.
+pub type Fleet { pub site: Client, pub engineer: Client, workers: Map<Text, Client> = Map() }
 
 // Each of these rankers gets one worker, of its own name.
 pub fn Fleet.new(rankers: [Str]) -> Fleet {
-  var fleet = Fleet { site: Client("FRONTEND {front_token}") }
+  var fleet = Fleet {
+    site: Client("FRONTEND {front_token}"),
+    engineer: Client("ENGINEER {engineer_token}"),
+  }
+
   for name in rankers { fleet.join(name, name) }
 
   fleet
 }
+
+// ## Workers
 
 pub fn Fleet.join(edit self, worker: Str, ranker: Str) {
   @workers[worker] = Client("RANKER {red_token} {ranker}")
@@ -80,6 +88,12 @@ pub fn Fleet.answer(edit self, worker: Str, job: Str, results: Str) {
   client.send("RANKED {job} {results}")
 }
 
+// ## The front end
+
+// What each worker answers, if it's connected and is asked.
+pub const all_answer: [(Str, Str?)] = [("prod", "p q"), ("new", "n m"), ("alt", "a b")]
+pub const new_hangs: [(Str, Str?)] = [("prod", "p q"), ("new", none)]
+
 // `jobs` has the job of each worker that was sent one.
 pub data Trip { jobs: Map<Text, Text>, reply: Text, delay: Duration }
 
@@ -98,4 +112,54 @@ pub fn Fleet.search(edit self, answers: [(Str, Str?)], limit: Int = 2, pin: Str?
 
   reply = @site.receive()
   Trip { jobs, reply, delay: Clock.monotonic() - began }
+}
+
+// Makes this many searches that `all_answer`, and returns each one's results in alphabetical order.
+pub fn Fleet.lists(edit self, count: Size) -> List<Text> {
+  List.filled_by(count, _ => sorted_results(@search(all_answer).reply))
+}
+
+// Clicks each of these results in the list that this reply gave.
+pub fn Fleet.click(edit self, reply: Str, clicks: Str) {
+  for id in clicks.words() { expect @site.request("CLICK {id_in(reply)} {id}") == "OK" }
+}
+
+// Makes this many searches, each with the same clicks. It takes 49 wins to retire a ranker.
+pub fn Fleet.search_and_click(
+  edit self,
+  count: Size,
+  clicks: Str,
+  answers: [(Str, Str?)] = all_answer,
+  limit: Int = 2,
+  pin: Str? = none,
+) {
+  for _ in 0..count {
+    reply = @search(answers, limit, pin).reply
+    @click(reply, clicks)
+  }
+}
+
+// ## The engineer
+
+pub fn Fleet.command(edit self, line: Str) -> Text { @engineer.request(line) }
+
+pub fn Fleet.rows(edit self, request: Str) -> List<Text> {
+  count = @command(request).strip_prefix("OK ")?.to_int() else panic("that's not a listing")
+  var rows = List<Text>()
+  for _ in 0..count { rows.push(@engineer.receive()) }
+
+  rows
+}
+
+// Returns how this ranker's row in RANKERS ends.
+pub fn Fleet.status(edit self, name: Str) -> Text {
+  rows = @rows("RANKERS")
+  row = rows.first_where(line => line.starts_with("{name} ")) else panic("it has no row")
+  row.words().last() else panic("the row is empty")
+}
+
+// The same, once the referee has had time to retire it.
+pub fn Fleet.status_soon(edit self, name: Str) -> Text {
+  wait(2s)
+  @status(name)
 }
