@@ -94,6 +94,9 @@ pub fn Fleet.answer(edit self, worker: Str, job: Str, results: Str) {
 pub const all_answer: [(Str, Str?)] = [("prod", "p q"), ("new", "n m"), ("alt", "a b")]
 pub const new_hangs: [(Str, Str?)] = [("prod", "p q"), ("new", none)]
 
+// Here "hung" is a second worker of one of the rankers.
+pub const one_hangs: [(Str, Str?)] = [("prod", "p q"), ("new", "n m"), ("hung", none)]
+
 // `jobs` has the job of each worker that was sent one.
 pub data Trip { jobs: Map<Text, Text>, reply: Text, delay: Duration }
 

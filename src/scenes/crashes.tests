@@ -1,6 +1,5 @@
 // Runs the real main with workers whose connections end while they hold work.
 import server/scenarios { kill, start, wait }
-import ../helpers/connections { report }
 import ../helpers/relay { results_in, with_quick_relay }
 import ../helpers/sockets { Fleet, settle }
 
@@ -57,7 +56,7 @@ test "a worker that crashes on every job spoils one search, and is back once it 
     }
 
     expect failures == 1
-    expect report("RANKERS") == "OK 1\nprod workers=2 timeouts=1 active"
+    expect fleet.rows("RANKERS") == ["prod workers=2 timeouts=1 active"]
     expect next_lists(edit fleet, 1) == ["p q"]
     expect next_lists(edit fleet, 2).sorted() == ["p q", "y z"]
   })
@@ -117,6 +116,6 @@ test "however often it crashes, a worker that's back within five seconds spoils 
     }
 
     expect failures <= count
-    expect report("RANKERS") == "OK 1\nprod workers={count + 1} timeouts={failures} active"
+    expect fleet.rows("RANKERS") == ["prod workers={count + 1} timeouts={failures} active"]
   })
 }

@@ -1,16 +1,12 @@
 // Runs the real main with a ranker that answers alone, and workers that stall and recover.
 import tasks
 import server/scenarios { wait }
-import ../helpers/connections { report }
 import ../helpers/relay {
-  front_token, id_in, quick_timeout, quick_window, red_token, results_in, with_quick_relay,
+  front_token, id_in, quick_timeout, red_token, results_in, wait_for_tallies, with_quick_relay,
 }
-import ../helpers/sockets { Client, Fleet, settle }
+import ../helpers/sockets { Client, Fleet, one_hangs, settle }
 
 with scenarios
-
-// "prod" and "new" are prompt workers of those rankers. "hung" is a second worker of one of them.
-const one_hangs: [(Str, Str?)] = [("prod", "p q"), ("new", "n m"), ("hung", none)]
 
 // Searches until "hung" has let three jobs time out, and returns every job's number.
 fn stall(edit fleet: Fleet) -> List<Text> {
@@ -56,7 +52,7 @@ test "a hung worker is sent one spare at a time, and is back once it answers one
     expect replies.map(reply => results_in(reply)).sorted() == ["p q", "y z"]
 
     wait(quick_timeout)
-    expect report("RANKERS") == "OK 1\nprod workers=2 timeouts=3 active"
+    expect fleet.rows("RANKERS") == ["prod workers=2 timeouts=3 active"]
   })
 }
 
@@ -72,10 +68,10 @@ test "a worker is sent spares only while its own ranker answers alone" {
       expect results_in(made.reply) is "p n" | "n p" and not made.jobs.has("hung")
     }
 
-    expect report("PAUSE new") == "OK"
+    expect fleet.command("PAUSE new") == "OK"
     expect spare_of_next_search(edit fleet) is not none
 
-    for command in ["RESUME new", "PAUSE prod"] { expect report(command) == "OK" }
+    for command in ["RESUME new", "PAUSE prod"] { expect fleet.command(command) == "OK" }
     wait(300ms)
     made = fleet.search(one_hangs)
     expect results_in(made.reply) == "n m" and made.jobs.keys() == ["new"]
@@ -86,24 +82,21 @@ test "the answer to a spare fills no list, and retires nobody" {
   with_quick_relay(() => {
     var fleet = Fleet(["prod", "new"])
     fleet.join("hung", "new")
-    for _ in 0..60 {
-      id = id_in(fleet.search([("prod", "p q"), ("new", "n m"), ("hung", "n m")]).reply)
-      expect fleet.site.request("CLICK {id} n") == "OK"
-    }
+    fleet.search_and_click(60, "n", [("prod", "p q"), ("new", "n m"), ("hung", "n m")])
 
     fleet.leave("prod")
     _ = stall(edit fleet)
     made = fleet.search([("hung", "n m"), ("new", "")])
     expect results_in(made.reply) == "" and made.jobs.size == 2
-    expect report("CONTESTS new") == "OK 0"
+    expect fleet.rows("CONTESTS new").is_empty()
 
-    wait(quick_window + 2s)
-    expect report("CONTESTS new") == "OK 1\nprod wins=60 losses=0 ties=0 unclicked=0"
-    expect report("RANKERS").ends_with("\nprod workers=0 timeouts=0 active")
+    wait_for_tallies()
+    expect fleet.rows("CONTESTS new") == ["prod wins=60 losses=0 ties=0 unclicked=0"]
+    expect fleet.rows("RANKERS").last() == "prod workers=0 timeouts=0 active"
 
     expect results_in(fleet.search([("hung", "n m"), ("new", "n m")]).reply) == "n m"
     wait(1_500ms)
-    expect report("RANKERS").ends_with("\nprod workers=0 timeouts=0 retired_by=new")
+    expect fleet.rows("RANKERS").last() == "prod workers=0 timeouts=0 retired_by=new"
   })
 }
 

@@ -1,55 +1,49 @@
 // Runs the real main with workers that hang.
 import server/scenarios { kill, start, wait }
-import ../helpers/connections { report }
-import ../helpers/relay {
-  engineer_token, front_token, quick_timeout, results_in, with_quick_relay, with_relay,
-}
-import ../helpers/sockets { Client, Fleet, front_ends, settle }
+import ../helpers/relay { front_token, quick_timeout, results_in, with_quick_relay, with_relay }
+import ../helpers/sockets { all_answer, Client, Fleet, front_ends, new_hangs, one_hangs, settle }
 
 with scenarios
 
-const one_hangs: [(Str, Str?)] = [("good", "a"), ("hung", none)]
-const both_answer: [(Str, Str?)] = [("good", "a"), ("hung", "x")]
-
 test "a hung ranker is left out after three timeouts, and is back once it answers a job in time" {
   with_quick_relay(() => {
-    var fleet = Fleet(["good", "hung"])
+    var fleet = Fleet(["prod", "new"])
     var sites = front_ends(10)
 
-    trips = List.filled_by(20, _ => fleet.search(one_hangs))
+    trips = List.filled_by(20, _ => fleet.search(new_hangs))
     for at, made in trips {
-      expect results_in(made.reply) == "a"
-      expect made.jobs.has("hung") == (at < 3) and (made.delay >= quick_timeout) == (at < 3)
+      expect results_in(made.reply) == "p q"
+      expect made.jobs.has("new") == (at < 3) and (made.delay >= quick_timeout) == (at < 3)
     }
 
-    expect report("RANKERS")
-      == "OK 2\ngood workers=1 timeouts=0 active\nhung workers=1 timeouts=3 active"
+    expect fleet.rows("RANKERS")
+      == ["new workers=1 timeouts=3 active", "prod workers=1 timeouts=0 active"]
 
     for made in trips[..3] {
-      fleet.answer("hung", made.jobs.get("hung") else panic("it was asked"), "x")
+      fleet.answer("new", made.jobs.get("new") else panic("it was asked"), "n m")
     }
 
     settle()
-    expect fleet.search(both_answer).jobs.keys() == ["good"]
+    expect fleet.search(all_answer).jobs.keys() == ["prod"]
 
     wait(6s)
     for edit site in sites { site.send("SEARCH 2 shoes") }
     settle()
-    trial = fleet.poll_job("hung") else panic("it wasn't tried again")
-    expect fleet.poll_job("hung") is none
-    while fleet.poll_job("good") is some(job) { fleet.answer("good", job, "a") }
+    trial = fleet.poll_job("new") else panic("it wasn't tried again")
+    expect fleet.poll_job("new") is none
+    while fleet.poll_job("prod") is some(job) { fleet.answer("prod", job, "p q") }
     settle()
 
     var replies = List<Text?>()
     for edit site in sites { replies.push(site.poll().map(reply => results_in(reply))) }
-    expect replies.count(reply => reply == "a") == 9
+    expect replies.count(reply => reply == "p q") == 9
 
-    fleet.answer("hung", trial, "x")
+    fleet.answer("new", trial, "n m")
     waiting =
       replies.find_where(reply => reply is none) else panic("one search waits for the trial")
-    expect results_in(sites[waiting].receive()) is "a x" | "x a"
+    expect results_in(sites[waiting].receive()) is "p n" | "n p"
     for _ in 0..10 {
-      expect results_in(fleet.search(both_answer).reply) is "a x" | "x a"
+      expect results_in(fleet.search(all_answer).reply) is "p n" | "n p"
     }
   })
 }
@@ -57,14 +51,14 @@ test "a hung ranker is left out after three timeouts, and is back once it answer
 test "a lone ranker's hung worker fails three searches, and is asked again once it's the last" {
   with_quick_relay(() => {
     var fleet = Fleet([])
-    for worker in ["good", "hung"] { fleet.join(worker, "only") }
+    for worker in ["prod", "hung"] { fleet.join(worker, "prod") }
 
     replies = List.filled_by(40, _ => fleet.search(one_hangs).reply)
     expect replies.count(reply => reply == "ERR timed_out") == 3
     expect replies.count(reply => reply.starts_with("RESULTS ")) == 37
-    expect report("RANKERS") == "OK 1\nonly workers=2 timeouts=3 active"
+    expect fleet.rows("RANKERS") == ["prod workers=2 timeouts=3 active"]
 
-    fleet.leave("good")
+    fleet.leave("prod")
     expect results_in(fleet.search([("hung", "x")]).reply) == "x"
   })
 }
@@ -102,19 +96,19 @@ test "two hung rankers among four fail no search, and each is tried at most ever
 
 test "a stall ends with a connection that held nothing, and isn't saved" {
   with_quick_relay(() => {
-    var fleet = Fleet(["good", "hung"])
-    for at in 0..4 { expect fleet.search(one_hangs).jobs.has("hung") == (at < 3) }
+    var fleet = Fleet(["prod", "new"])
+    for at in 0..4 { expect fleet.search(new_hangs).jobs.has("new") == (at < 3) }
 
     if each(true, false) {
-      fleet.leave("hung")
-      fleet.join("hung", "hung")
+      fleet.leave("new")
+      fleet.join("new", "new")
     } else {
       kill()
       start([])
-      fleet = Fleet(["good", "hung"])
+      fleet = Fleet(["prod", "new"])
     }
 
-    for at in 0..4 { expect fleet.search(one_hangs).jobs.has("hung") == (at < 3) }
+    for at in 0..4 { expect fleet.search(new_hangs).jobs.has("new") == (at < 3) }
   })
 }
 
@@ -170,7 +164,6 @@ fn ModelWorker.answer_in_time(edit self) {
 
 type Model {
   fleet: Fleet,
-  engineer: Client,
   baseline: Text? = none,
   paused: Set<Text> = Set(),
   sites: List<Client> = [],  // Each search has its own, so that searches overlap.
@@ -306,21 +299,21 @@ fn Model.apply(edit self, event: Event) {
 fn Model.give(edit self, command: Command) {
   match command {
     :baseline(worker) => {
-      expect @engineer.request("BASELINE {worker.ranker}") == "OK"
+      expect @fleet.command("BASELINE {worker.ranker}") == "OK"
       @baseline = worker.ranker
       @paused.swap_remove(worker.ranker)
     }
     :no_baseline => {
-      expect @engineer.request("NO_BASELINE") == "OK"
+      expect @fleet.command("NO_BASELINE") == "OK"
       @baseline = none
     }
     :pause(worker) => {
-      reply = @engineer.request("PAUSE {worker.ranker}")
+      reply = @fleet.command("PAUSE {worker.ranker}")
       expect reply == if @baseline == worker.ranker { "ERR baseline" } else { "OK" }
       if reply == "OK" { @paused.add(worker.ranker) }
     }
     :resume(worker) => {
-      expect @engineer.request("RESUME {worker.ranker}") == "OK"
+      expect @fleet.command("RESUME {worker.ranker}") == "OK"
       @paused.swap_remove(worker.ranker)
     }
   }
@@ -342,11 +335,7 @@ fn Model.pass_time(edit self, ticks: Int) {
 
 fn check_rounds(hung: [Worker], rounds: [Round]) {
   with_relay(() => {
-    var model = Model {
-      fleet: Fleet([]),
-      engineer: Client("ENGINEER {engineer_token}"),
-      hung: Set.of(hung),
-    }
+    var model = Model { fleet: Fleet([]), hung: Set.of(hung) }
 
     for worker in Worker.all { model.apply(:rejoin(worker)) }
 
@@ -365,10 +354,10 @@ fn check_rounds(hung: [Worker], rounds: [Round]) {
     rows = ["ash", "elm", "oak"].map(name => {
       workers = model.connected.count(one => one.worker.ranker == name)
       timeouts = model.timeouts.count(worker => worker.ranker == name)
-      "\n{name} workers={workers} timeouts={timeouts} {model.status(name)}"
+      "{name} workers={workers} timeouts={timeouts} {model.status(name)}"
     })
 
-    expect report("RANKERS") == "OK 3" + rows.join("")
+    expect model.fleet.rows("RANKERS") == rows
 
     // No caller gets a spare's results.
     for edit site in model.sites {
