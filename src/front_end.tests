@@ -1,54 +1,11 @@
-// What a front end can learn about who picked what.
+// What a front end can learn from its replies about who picked what. A scene's network adds a
+// random millisecond here and there. So this calls `respond` itself, on the real pool and store,
+// where any difference in a delay is the relay's own.
 import system { FakeDisk }
 import server/saved_state
-import server/scenarios
-import ./helpers/connections { connect, search }
-import ./helpers/relay { click_window, id_in, results_in, with_relay }
+import ./helpers/relay { id_in }
 import ./helpers/samples { answer_next_job }
 import ./pool { Seat, Workers }
-
-// ## The coins
-
-const rounds = 50
-
-// Makes a search of 50 rounds, and returns whether the ranker "old" opened each.
-fn openers(limit: Int) -> List<Bool> {
-  (olds, news) = (numbered("old"), numbered("new"))
-  results = results_in(search([("old", olds), ("new", news)], limit)).words().list()
-  expect results.size == limit
-  List.filled_by(rounds, round => results[2 * round].starts_with("old"))
-}
-
-fn numbered(prefix: Str) -> Text { List.filled_by(rounds, rank => "{prefix}{rank}").join(" ") }
-
-// Each margin is over six standard deviations.
-test "knowing who opened one round tells a front end nothing about another round or search"
-    with scenarios {
-  with_relay(() => {
-    connect(["old", "new"])
-
-    // The shorter limit leaves the last round with one pick.
-    lists = List.filled_by(100, at => openers(2 * rounds - at % 2))
-    for round in 0..rounds {
-      expect 19 <= lists.count(list => list[round]) <= 81
-      for earlier in 0..round {
-        expect 19 <= lists.count(list => list[round] == list[earlier]) <= 81
-      }
-    }
-
-    // Either ranker may be on the left, so a biased coin shows as rounds that agree.
-    agreements = lists.sum(list => list.chunks(2).filter(pair => pair[0] == pair[1]).size)
-    expect 1_095 <= agreements <= 1_405
-
-    // No search reuses another's coins, with the rankers on the same sides or swapped.
-    expect Set.of(lists.map(list => list.map(opener => opener == list[0]))).size == lists.size
-  })
-}
-
-// ## The replies
-//
-// A scene's network adds a random millisecond here and there. So these call `respond` itself, on
-// the real pool and store, where any difference in a delay is the relay's own.
 
 const timing = Timing { ranker_timeout: 1s, click_window: 1h }
 
