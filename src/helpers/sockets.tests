@@ -70,10 +70,15 @@ pub fn Fleet.leave(edit self, worker: Str) {
   settle()
 }
 
-// Returns the next job that this worker has been sent, if there is one.
-pub fn Fleet.poll_job(edit self, worker: Str) -> Text? {
+// Returns the next line that this worker has been sent, if it's connected and there is one.
+pub fn Fleet.poll(edit self, worker: Str) -> Text? {
   edit client = @workers.get(worker) else return none
-  line = try client.poll()
+  client.poll()
+}
+
+// The same, for a line that has to be a job or a spare. Returns its number.
+pub fn Fleet.poll_job(edit self, worker: Str) -> Text? {
+  line = try @poll(worker)
   expect line.starts_with("RANK ")
   id_in(line)
 }
@@ -81,6 +86,13 @@ pub fn Fleet.poll_job(edit self, worker: Str) -> Text? {
 pub fn Fleet.receive(edit self, worker: Str) -> Text {
   edit client = @workers.get(worker) else panic("it isn't connected")
   client.receive()
+}
+
+// Like `receive`, for a line that has to end the connection.
+pub fn Fleet.receive_last(edit self, worker: Str) -> Text {
+  line = @receive(worker)
+  expect @receive(worker) fails :closed
+  line
 }
 
 pub fn Fleet.answer(edit self, worker: Str, job: Str, results: Str) {
