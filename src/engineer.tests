@@ -1,22 +1,15 @@
-import system { FakeDisk }
-import server/saved_state
 import ./commands { Saves }
 
-// A scene's full disk refuses every write. On this one, the store can still use the room that it
-// has set aside.
-test "commands are saved even while the disk is full"
-    with Fs, Disk, FileInfo, FileControl = FakeDisk.new() {
-  with saved_state.Store = database.open_in("data"), Unconfirmed = Saves() {
-    database.upkeep().run(() => {
-      for name in ["prod", "new"] { state.save((saved, _) => saved.enroll(name, "red")) }
-      Disk.free_bytes = 0
-      expect state.save((saved, _) => saved.enroll("alt", "red")) fails :try_later
+test "commands are saved even while the disk is full" with state, Unconfirmed = Saves() {
+  database.upkeep().run(() => {
+    for name in ["prod", "new"] { state.save((saved, _) => saved.enroll(name, "red")) }
+    Disk.free_bytes = 0
+    expect state.save((saved, _) => saved.enroll("alt", "red")) fails :try_later
 
-      for command in [Command.baseline("prod"), :pause("new"), :resume("new"), :no_baseline] {
-        expect not database.state().is_in_effect(command)
-        save_command(command)
-        expect database.state().is_in_effect(command)
-      }
-    })
-  }
+    for command in [Command.baseline("prod"), :pause("new"), :resume("new"), :no_baseline] {
+      expect not database.state().is_in_effect(command)
+      save_command(command)
+      expect database.state().is_in_effect(command)
+    }
+  })
 }

@@ -1,8 +1,6 @@
 // What a front end can learn from its replies about who picked what. A scene's network adds a
 // random millisecond here and there. So this calls `respond` itself, on the real pool and store,
 // where any difference in a delay is the relay's own.
-import system { FakeDisk }
-import server/saved_state
 import ./helpers/relay { id_in }
 import ./helpers/samples { answer_next_job }
 import ./pool { Seat, Workers }
@@ -36,21 +34,19 @@ fn visit(old_seat: Seat, new_seat: Seat) -> List<TimedReply> {
 }
 
 test "when both rankers pick in a list, no reply or delay depends on who picked what"
-    with Fs, Disk, FileInfo, FileControl = FakeDisk.new() {
-  with saved_state.Store = database.open_in("data"), Workers = pool.new() {
-    database.upkeep().run(() => {
-      (old_seat, new_seat) = (pool.join("old"), pool.join("new"))
-      first = visit(old_seat, new_seat)
-      expect first.map(reply => reply.line).join("")
-        == "RESULTS ID a b c d\nOK\nOK\nERR not_shown\nOK\n"
-      for _ in 0..80 { expect visit(old_seat, new_seat) == first }
+    with state, Workers = pool.new() {
+  database.upkeep().run(() => {
+    (old_seat, new_seat) = (pool.join("old"), pool.join("new"))
+    first = visit(old_seat, new_seat)
+    expect first.map(reply => reply.line).join("")
+      == "RESULTS ID a b c d\nOK\nOK\nERR not_shown\nOK\n"
+    for _ in 0..80 { expect visit(old_seat, new_seat) == first }
 
-      // The pickers did differ, since the same clicks give wins, losses and ties.
-      _ = tasks.sleep(timing.click_window)
-      state.save((saved, tx) => saved.close_due_searches(tx.now, 100))
+    // The pickers did differ, since the same clicks give wins, losses and ties.
+    _ = tasks.sleep(timing.click_window)
+    state.save((saved, tx) => saved.close_due_searches(tx.now, 100))
 
-      tally = database.state().tally("old", "new")
-      expect tally.wins > 0 and tally.losses > 0 and tally.ties > 0
-    })
-  }
+    tally = database.state().tally("old", "new")
+    expect tally.wins > 0 and tally.losses > 0 and tally.ties > 0
+  })
 }

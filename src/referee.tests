@@ -1,5 +1,3 @@
-import system { FakeDisk }
-import server/saved_state
 import ./helpers/samples { answer, answer_next_job, ask }
 import ./pool { Workers }
 import ./search { Search }
@@ -12,26 +10,21 @@ fn open_win() {
   state.save((saved, tx) => saved.open_search(tx.new_id(), search, tx.now + 1m))
 }
 
-// A scene's full disk refuses every write. This one is like a real one, where the store can still
-// use the room that it has set aside.
-test "a loser is retired even while the disk is full"
-    with Fs, Disk, FileInfo, FileControl = FakeDisk.new() {
-  with saved_state.Store = database.open_in("data"), Workers = pool.new() {
-    database.upkeep().run(() => {
-      for name in ["old", "new"] { state.save((saved, _) => saved.enroll(name, "red")) }
-      seat = pool.join("new")
-      _ = tasks.all(
-        () => ask("new", Query { limit: 1, text: "shoes" }, 1s),
-        () => answer_next_job(seat, "x"),
-      )
-      for _ in 0..49 { open_win() }
+test "a loser is retired even while the disk is full" with state, Workers = pool.new() {
+  database.upkeep().run(() => {
+    for name in ["old", "new"] { state.save((saved, _) => saved.enroll(name, "red")) }
+    seat = pool.join("new")
+    _ = tasks.all(
+      () => ask("new", Query { limit: 1, text: "shoes" }, 1s),
+      () => answer_next_job(seat, "x"),
+    )
+    for _ in 0..49 { open_win() }
 
-      Disk.free_bytes = 0
-      expect open_win() fails :try_later
+    Disk.free_bytes = 0
+    expect open_win() fails :try_later
 
-      _ = tasks.within(2m, run)
-      expect database.state().tally("old", "new").losses == 49
-      expect database.state().is_retired("old")
-    })
-  }
+    _ = tasks.within(2m, run)
+    expect database.state().tally("old", "new").losses == 49
+    expect database.state().is_retired("old")
+  })
 }
