@@ -2,7 +2,7 @@
 // random millisecond here and there. So this calls `respond` itself, on the real pool and store,
 // where any difference in a delay is the relay's own.
 import ./helpers/relay { id_in }
-import ./helpers/samples { answer_next_job }
+import ./helpers/samples { answer_from_seat }
 import ./pool { Seat, Workers }
 
 const timing = Timing { ranker_timeout: 1s, click_window: 1h }
@@ -21,8 +21,8 @@ fn timed(line: Str) -> TimedReply {
 fn visit(old_seat: Seat, new_seat: Seat) -> List<TimedReply> {
   (reply, _, _) = tasks.all(
     () => timed("SEARCH 4 shoes"),
-    () => answer_next_job(old_seat, "a b c d e"),
-    () => answer_next_job(new_seat, "a b c d e"),
+    () => answer_from_seat(old_seat, "a b c d e"),
+    () => answer_from_seat(new_seat, "a b c d e"),
   )
   id = id_in(reply.line)
   expect id.size == 32

@@ -1,4 +1,4 @@
-import ./helpers/samples { answer, answer_next_job, ask }
+import ./helpers/samples { answer, answer_from_seat, ask }
 import ./pool { Workers }
 import ./search { Search }
 import ./terms { Query }
@@ -16,7 +16,7 @@ test "a loser is retired even while the disk is full" with state, Workers = pool
     seat = pool.join("new")
     _ = tasks.all(
       () => ask("new", Query { limit: 1, text: "shoes" }, 1s),
-      () => answer_next_job(seat, "x"),
+      () => answer_from_seat(seat, "x"),
     )
     for _ in 0..49 { open_win() }
 

@@ -19,7 +19,7 @@ pub fn ask(ranker: RankerName, query: Query, timeout: Duration) -> Ranking? {
   pool.wait_for(try ticket.assignments.first()?.job, timeout)
 }
 
-pub fn answer_next_job(seat: Seat, results: Str) {
+pub fn answer_from_seat(seat: Seat, results: Str) {
   expect seat.news().wait_until(1s, () => seat.has_unsent_job())
   (job, _) = seat.take_unsent_job() else panic("it has no job")
   seat.answer(job, ranking(results))

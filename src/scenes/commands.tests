@@ -1,7 +1,7 @@
 // Saving engineers' commands, while the disk fails or other commands race with them.
 import tasks
 import server/scenarios { DiskFault, kill, power_loss, set_disk_fault, start, wait }
-import ../helpers/connections { connect, report, send }
+import ../helpers/connections { connect, send }
 import ../helpers/relay { engineer_token, id_in, red_token, wait_for_tallies, with_quick_relay }
 import ../helpers/sockets { all_answer, Client, Fleet, new_hangs, settle }
 
@@ -184,7 +184,8 @@ test "whatever fails, a pause and a baseline that race lose nothing that was con
     replies = simulate(() => tasks.map(verbs, verb => send(verb, "{verb} new")))
     power_loss()
     start([])
-    status = report("RANKERS").words().last() else panic("the listing is empty")
+    var fleet = Fleet([])
+    status = fleet.status("new")
     if replies[0] == "OK" { expect status is "paused" | "baseline" }
     if replies[1] == "OK" { expect status == "baseline" }
   })

@@ -1,7 +1,9 @@
 // Runs generated experiments through the real main, beside a plain model of the spec.
 import server/scenarios { close, power_loss, start, wait }
 import ../helpers/connections { connect, post, receive, report, search, send }
-import ../helpers/relay { click_window, id_in, results_in, search_line, with_relay }
+import ../helpers/relay {
+  click_window, id_in, results_in, search_line, wait_for_tallies, with_relay,
+}
 
 with scenarios
 
@@ -127,7 +129,7 @@ fn contests(model: [ModelSearch], ranker: Ranker) -> Text {
 }
 
 fn close_windows(edit model: List<ModelSearch>) {
-  wait(click_window + 2s)
+  wait_for_tallies(click_window)
   for edit search in model { search.is_open = false }
   for ranker in Ranker.all {
     expect report("CONTESTS {ranker.name}") == contests(model, ranker)

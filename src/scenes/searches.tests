@@ -2,7 +2,9 @@
 import tasks
 import server/scenarios { close, power_loss, set_disk_fault, start, wait }
 import ../helpers/connections { answer_next_job, connect, post, receive, search, send, send_last }
-import ../helpers/relay { click_window, front_token, id_in, red_token, results_in, with_relay }
+import ../helpers/relay {
+  click_window, front_token, id_in, red_token, results_in, sorted_results, with_relay,
+}
 
 with scenarios
 
@@ -38,8 +40,7 @@ test "searches that overlap each get their own results, whatever order they're a
     })
 
     for i in 0..3 {
-      expect results_in(receive("site-{i}")).words().list().sorted().join(" ")
-        == "new-q{i} old-q{i}"
+      expect sorted_results(receive("site-{i}")) == "new-q{i} old-q{i}"
     }
   })
 }
