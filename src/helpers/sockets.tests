@@ -129,6 +129,14 @@ pub fn Fleet.search(edit self, answers: [(Str, Str?)], limit: Int = 2, pin: Str?
   Trip { jobs, reply, delay: Clock.monotonic() - began }
 }
 
+// Makes a search that only this worker is asked, and has it disconnect while it holds the job.
+pub fn Fleet.crash_with_job(edit self, worker: Str) {
+  @site.send("SEARCH 2 shoes")
+  expect @receive(worker).starts_with("RANK ")
+  @leave(worker)
+  expect @site.receive() == "ERR timed_out"
+}
+
 // Makes this many searches that `all_answer`, and returns each one's results in alphabetical order.
 pub fn Fleet.lists(edit self, count: Size) -> List<Text> {
   List.filled_by(count, _ => sorted_results(@search(all_answer).reply))

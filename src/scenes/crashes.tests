@@ -29,13 +29,6 @@ fn search_and_crash(edit fleet: Fleet, crashers: [Str], crash: Crash) -> (Text, 
   (fleet.site.receive(), crashed)
 }
 
-fn crash_with_job(edit fleet: Fleet, worker: Str) {
-  fleet.site.send("SEARCH 2 shoes")
-  expect fleet.receive(worker).starts_with("RANK ")
-  fleet.leave(worker)
-  expect fleet.site.receive() == "ERR timed_out"
-}
-
 // Returns the next lists, while "good" answers `p q` and "other" answers `y z`.
 fn next_lists(edit fleet: Fleet, count: Size) -> List<Text> {
   List.filled_by(count, _ => {
@@ -66,7 +59,7 @@ test "a ranker's only worker is asked straight after its crash, and later ones s
   with_quick_relay(() => {
     var fleet = Fleet([])
     fleet.join("good", "prod")
-    crash_with_job(edit fleet, "good")
+    fleet.crash_with_job("good")
     fleet.join("good", "prod")
     expect next_lists(edit fleet, 1) == ["p q"]
 
@@ -83,7 +76,7 @@ test "a crash isn't remembered after a restart" {
   with_quick_relay(() => {
     var fleet = Fleet([])
     fleet.join("other", "prod")
-    crash_with_job(edit fleet, "other")
+    fleet.crash_with_job("other")
     kill()
     start([])
 

@@ -88,6 +88,23 @@ test "a winner that's back from a pause retires nobody until it answers a new se
   })
 }
 
+test "one worker's new answer is enough, though the other's last was before the pause" {
+  with_quick_relay(() => {
+    answers: [(Str, Str?)] = [("prod", "p q"), ("new", "n m"), ("second", "n m")]
+    var fleet = Fleet(["prod", "new"])
+    fleet.join("second", "new")
+    fleet.search_and_click(60, "n", answers)
+    expect fleet.command("PAUSE new") == "OK"
+    expect fleet.rows("CONTESTS new").is_empty()
+    wait(5s)
+
+    expect fleet.command("RESUME new") == "OK"
+    expect fleet.status_soon("prod") == "active"
+    expect fleet.search(answers).jobs.keys() is ["prod", "new" | "second"]
+    expect fleet.status_soon("prod") == "retired_by=new"
+  })
+}
+
 test "a command that ends no pause leaves the winner answering" {
   with_quick_relay(() => {
     var fleet = Fleet(["prod", "new"])

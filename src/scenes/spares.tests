@@ -1,8 +1,9 @@
 // Runs the real main with a ranker that answers alone, and workers that stall and recover.
 import tasks
-import server/scenarios { wait }
+import server/scenarios { checkpoint, send_sigterm, start, wait }
 import ../helpers/relay {
-  front_token, id_in, quick_timeout, red_token, results_in, wait_for_tallies, with_quick_relay,
+  front_token, id_in, quick_timeout, quick_window, red_token, results_in, wait_for_tallies,
+  with_quick_relay, with_relay,
 }
 import ../helpers/sockets { Client, Fleet, one_hangs, settle }
 
@@ -18,6 +19,14 @@ fn stall(edit fleet: Fleet) -> List<Text> {
   }
 
   numbers
+}
+
+// "prod" is alone, with one prompt worker, and "hung", which has just had its third timeout.
+fn stalled_fleet() -> Fleet {
+  var fleet = Fleet(["prod"])
+  fleet.join("hung", "prod")
+  _ = stall(edit fleet)
+  fleet
 }
 
 // Makes a search that "prod" has to answer alone and at once. Returns the spare that "hung" got.
@@ -97,6 +106,92 @@ test "the answer to a spare fills no list, and retires nobody" {
     expect results_in(fleet.search([("hung", "n m"), ("new", "n m")]).reply) == "n m"
     wait(1_500ms)
     expect fleet.rows("RANKERS").last() == "prod workers=0 timeouts=0 retired_by=new"
+  })
+}
+
+test "a pinned search's spare is the usual job, and its results can't be clicked" {
+  with_quick_relay(() => {
+    var fleet = stalled_fleet()
+    fleet.site.send("PINNED sale 5 red shoes")
+    job = id_in(fleet.receive("prod"))
+    fleet.answer("prod", job, "p q")
+    reply = fleet.site.receive()
+    expect results_in(reply) == "sale p q"
+
+    line = fleet.receive("hung")
+    expect line == "RANK {id_in(line)} 5 red shoes"
+    fleet.answer("hung", id_in(line), "y z")
+    settle()
+    expect fleet.site.request("CLICK {id_in(reply)} y") == "ERR not_shown"
+  })
+}
+
+test "a malformed answer to a spare is a crash, but not a timeout" {
+  with_quick_relay(() => {
+    var fleet = stalled_fleet()
+    spare = spare_of_next_search(edit fleet) else panic("it got no spare")
+    fleet.answer("hung", spare, "café")
+    expect fleet.receive_last("hung") == "ERR bad_line"
+    wait(300ms)
+    expect fleet.rows("RANKERS") == ["prod workers=1 timeouts=3 active"]
+
+    fleet.join("hung", "prod")
+    expect spare_of_next_search(edit fleet) is not none
+    expect spare_of_next_search(edit fleet) is none
+  })
+}
+
+test "a worker that holds a spare may be given a job, and only its answer to that fills the list" {
+  with_quick_relay(() => {
+    var fleet = stalled_fleet()
+    began = Clock.monotonic()
+    spare = spare_of_next_search(edit fleet) else panic("it got no spare")
+    fleet.leave("prod")
+
+    fleet.site.send("SEARCH 2 y")
+    line = fleet.receive("hung")
+    expect line == "RANK {id_in(line)} 2 y"
+    fleet.answer("hung", spare, "a b")
+    fleet.answer("hung", id_in(line), "y z")
+    expect results_in(fleet.site.receive()) == "y z"
+    expect Clock.monotonic() - began < quick_timeout
+  })
+}
+
+test "the baseline's hung worker is sent a spare only once the rival is passed over" {
+  with_quick_relay(() => {
+    answers: [(Str, Str?)] = [("prod", "p q"), ("new", none), ("hung", none)]
+    var fleet = stalled_fleet()
+    expect fleet.command("BASELINE prod") == "OK"
+    fleet.join("new", "new")
+    for _ in 0..3 {
+      made = fleet.search(answers)
+      expect results_in(made.reply) == "p q" and made.delay >= quick_timeout
+      expect made.jobs.keys() == ["prod", "new"]
+    }
+
+    made = fleet.search(answers)
+    expect results_in(made.reply) == "p q" and made.delay < 20ms
+    expect made.jobs.keys() == ["prod", "hung"]
+    expect fleet.rows("RANKERS")
+      == ["new workers=1 timeouts=3 active", "prod workers=2 timeouts=3 baseline"]
+  })
+}
+
+test "a shutdown doesn't wait for a spare, or count it as a timeout" {
+  with_relay(1m, quick_window, () => {
+    var fleet = Fleet(["prod"])
+    fleet.crash_with_job("prod")
+    for worker in ["prod", "hung"] { fleet.join(worker, "prod") }
+    expect spare_of_next_search(edit fleet) is not none
+
+    since = checkpoint()
+    send_sigterm()
+    expect since.exit_codes() == [0] and checkpoint().at - since.at < 1_000
+
+    start([])
+    fleet = Fleet([])
+    expect fleet.rows("RANKERS") == ["prod workers=0 timeouts=1 active"]
   })
 }
 
