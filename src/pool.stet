@@ -1,5 +1,8 @@
 // The workers that are connected, and the jobs that they've been given. A worker is one connection
 // of a ranker, which may have several. None of this is saved.
+//
+// A search waits for a job, and never for a spare. The two look the same to a worker, and both have
+// a JobId, but "job" in any other name here leaves spares out.
 part pool/choosing, pool/jobs, pool/seats, pool/spares
 
 import shared_state { KeyQueue, SharedState, Table, Tx, Visitor }
@@ -18,14 +21,17 @@ type WorkerId = distinct Int
 pub type JobId = distinct Int
 
 type Worker {
-  owed: KeyQueue<JobId> = KeyQueue(),    // The jobs that a search is still waiting for.
-  unsent: KeyQueue<JobId> = KeyQueue(),  // Those of them that haven't been written to its socket.
+  held_jobs: KeyQueue<JobId> = KeyQueue(),  // Those that a search is still waiting for.
+  // Those of them that are yet to be written to it.
+  unsent_jobs: KeyQueue<JobId> = KeyQueue(),
   health: Health,
   spare: Spare? = none,
 }
 
-fn Worker.holds_work(self, now: MonotonicTime) -> Bool {
-  not @owed.is_empty() or @held_spare(now) is not none
+fn Worker.holds_job(self) -> Bool { not @held_jobs.is_empty() }
+
+fn Worker.holds_job_or_spare(self, now: MonotonicTime) -> Bool {
+  @holds_job() or @held_spare(now) is not none
 }
 
 pub type Pool {
@@ -56,8 +62,8 @@ fn Pool.visit_tables(edit self, edit visitor: Visitor) {
 }
 
 fn Worker.visit_tables(edit self, edit visitor: Visitor) {
-  @owed.visit(edit visitor)
-  @unsent.visit(edit visitor)
+  @held_jobs.visit(edit visitor)
+  @unsent_jobs.visit(edit visitor)
 }
 
 fn news_of(worker: WorkerId) -> tasks.Notify { worker_changed.derive(Int(worker)) }

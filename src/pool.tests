@@ -17,7 +17,7 @@ fn ask_during(work: concurrent fn()) -> Ranking? {
   answer
 }
 
-fn Seat.next_job(self) -> JobId { (@take_unsent_job() else panic("it has no job")).0 }
+fn Seat.next_job(self) -> JobId { (@take_unsent_job_or_spare() else panic("it has no job")).0 }
 
 fn last_job() -> JobId {
   JobId(shared_state.read(Workers, pool => pool.last_job_number))
@@ -39,7 +39,7 @@ test "only the first answer counts, and only from the worker that was asked" {
 test "a late answer isn't taken for this search's or the next one's" {
   seat = join("old")
   expect ask_during(() => {}) is none
-  expect not seat.has_unsent_job() and not seat.owes_answer()
+  expect not seat.has_unsent_job_or_spare() and not seat.holds_job()
   job = last_job()
   expect ask_during(() => seat.answer(job, ranking("late"))) is none
 }
@@ -85,7 +85,7 @@ test "a search stops waiting when its worker leaves" {
   (_, answer) = tasks.all(
     () => {
       seat = join("old")
-      expect seat.news().wait_until(1s, () => seat.has_unsent_job())
+      expect seat.news().wait_until(1s, () => seat.has_unsent_job_or_spare())
     },
     () => {
       _ = tasks.sleep(10ms)
@@ -98,18 +98,18 @@ test "a search stops waiting when its worker leaves" {
   expect ask("old", query, forever) is none
 }
 
-test "idle workers take turns, and a busy one is passed over" {
+test "idle workers take turns, and a job goes to an idle one before a busy one" {
   first = join("old")
   second = join("old")
-  _ = ask_during(() => { expect first.has_unsent_job() })
-  _ = ask_during(() => { expect second.has_unsent_job() })
+  _ = ask_during(() => { expect first.has_unsent_job_or_spare() })
+  _ = ask_during(() => { expect second.has_unsent_job_or_spare() })
 
   _ = ask_during(() => {
     for _ in 0..2 {
       _ = tasks.all(
         () => ask("old", query, 100ms),
         () => {
-          expect second.news().wait_until(50ms, () => second.has_unsent_job())
+          expect second.news().wait_until(50ms, () => second.has_unsent_job_or_spare())
         },
       )
     }
@@ -120,12 +120,12 @@ test "a search that's called off doesn't count toward a stall" {
   seat = join("old")
   for _ in 0..2 { expect ask("old", query, 1s) is none }
   _ = tasks.within(10ms, () => ask("old", query, 1s))
-  expect not seat.owes_answer()
+  expect not seat.holds_job()
 
   _other = join("old")
-  _ = ask_during(() => { expect seat.owes_answer() })
+  _ = ask_during(() => { expect seat.holds_job() })
   for _ in 0..2 {
-    _ = ask_during(() => { expect not seat.owes_answer() })
+    _ = ask_during(() => { expect not seat.holds_job() })
   }
 }
 
@@ -167,8 +167,8 @@ test "a spare is written after the worker's jobs, and not at all once its time h
   seat = stalled_seat()
   search_elsewhere()
   expect ask_during(() => seat.answer(seat.next_job(), ranking("b"))) == ranking("b")
-  expect seat.has_unsent_job()
+  expect seat.has_unsent_job_or_spare()
 
   _ = tasks.sleep(1s)
-  expect seat.take_unsent_job() is none and not seat.has_unsent_job()
+  expect seat.take_unsent_job_or_spare() is none and not seat.has_unsent_job_or_spare()
 }

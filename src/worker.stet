@@ -1,4 +1,4 @@
-// Serves one worker of a ranker: sends it jobs, and takes its answers in any order.
+// Serves one worker of a ranker: sends it jobs and spares, and takes its answers in any order.
 import net
 import tasks
 import server/listener
@@ -22,20 +22,21 @@ pub fn serve(edit connection: listener.Connection, name: RankerName, team: Str) 
 
   // Each has its own task, so that an answer never waits for the worker to read more jobs.
   socket = connection.socket
-  tasks.all(() => take_answers(edit connection, seat), () => send_jobs(socket, seat))
+  tasks.all(() => take_answers(edit connection, seat), () => send_jobs_and_spares(socket, seat))
 }
 
 // A retired ranker's workers finish the jobs that they have.
 fn is_dismissed(seat: Seat) -> Bool {
-  not seat.owes_answer() and database.state().is_retired(seat.ranker)
+  not seat.holds_job() and database.state().is_retired(seat.ranker)
 }
 
 // Only this task dismisses the worker. If each decided for itself, a rollback could come between
 // them, and leave the worker connected with just one.
-fn send_jobs(socket: net.Conn, seat: Seat) {
-  while seat.news().wait_until(forever, () => seat.has_unsent_job() or is_dismissed(seat)) {
+fn send_jobs_and_spares(socket: net.Conn, seat: Seat) {
+  news = seat.news()
+  while news.wait_until(forever, () => seat.has_unsent_job_or_spare() or is_dismissed(seat)) {
     if is_dismissed(seat) { fail Refusal.retired }
-    (job, query) = seat.take_unsent_job() else continue
+    (job, query) = seat.take_unsent_job_or_spare() else continue
     line = "RANK {Int(job)} {query.limit} {query.text}\n"
     match tasks.idle_write_timeout(write_timeout, () => Net.write(socket, line)) {
       :sent => {}
@@ -66,8 +67,8 @@ fn take_buffered_line(edit connection: listener.Connection) -> List<u8>? {
 // Returns the worker's next line, or none if there's something else to do first.
 fn read_until_news(edit connection: listener.Connection, seat: Seat) -> List<u8>? {
   // A shutdown ends an idle connection at once, so a worker that a search waits for isn't idle.
-  was_busy = seat.owes_answer()
+  was_busy = seat.holds_job()
   if not was_busy { connection.mark_idle() }
 
-  connection.read_line_or(protocol.max_line_size, seat.news(), () => seat.owes_answer() != was_busy)
+  connection.read_line_or(protocol.max_line_size, seat.news(), () => seat.holds_job() != was_busy)
 }

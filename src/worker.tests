@@ -18,12 +18,13 @@ test "answers that arrive together are all taken before their searches go on"
     () => {
       _ = tasks.map_index(100, _ => {
         expect ask("old", Query { limit: 1, text: "shoes" }, 1s) is not none
-        expect not seat.owes_answer()
+        expect not seat.holds_job()
       })
     },
     () => {
       _ = tasks.sleep(10ms)
-      jobs = List.filled_by(100, _ => (seat.take_unsent_job() else panic("it has no job")).0)
+      jobs =
+        List.filled_by(100, _ => (seat.take_unsent_job_or_spare() else panic("it has no job")).0)
       worker.add(jobs.map(job => "RANKED {Int(job)} a\n").join(""))
     },
   )

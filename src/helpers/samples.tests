@@ -20,7 +20,7 @@ pub fn ask(ranker: RankerName, query: Query, timeout: Duration) -> Ranking? {
 }
 
 pub fn answer_from_seat(seat: Seat, results: Str) {
-  expect seat.news().wait_until(1s, () => seat.has_unsent_job())
-  (job, _) = seat.take_unsent_job() else panic("it has no job")
+  expect seat.news().wait_until(1s, () => seat.has_unsent_job_or_spare())
+  (job, _) = seat.take_unsent_job_or_spare() else panic("it has no job")
   seat.answer(job, ranking(results))
 }

@@ -9,7 +9,7 @@ type Standard = unstalled | not_passed_over | connected
 fn Worker.meets(self, standard: Standard, now: MonotonicTime) -> Bool {
   match standard {
     :unstalled => not @health.is_stalled()
-    :not_passed_over => not @health.is_passed_over(not @owed.is_empty(), now)
+    :not_passed_over => not @health.is_passed_over(@holds_job(), now)
     :connected => true
   }
 }
@@ -82,7 +82,7 @@ fn Pool.next_worker(self, ranker: RankerName, standard: Standard, now: Monotonic
 
   worker = @rankers.at(ranker)
     .filter(id => @workers.at(id).meets(standard, now))
-    .min_by(id => @workers.at(id).owed.size())
+    .min_by(id => @workers.at(id).held_jobs.size())
   Choice { ranker, worker: worker else panic("a ranker is drawn only if it has such a worker") }
 }
 

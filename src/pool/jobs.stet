@@ -2,7 +2,7 @@
 part of pool
 
 type Progress = waiting | answered(Ranking) | timed_out | abandoned
-data Job { worker: WorkerId, query: Query, stint: Stint, progress: Progress = :waiting }
+data Job { worker: WorkerId, query: Frozen<Query>, stint: Stint, progress: Progress = :waiting }
 
 pub data Assignment { ranker: RankerName, job: JobId }
 
@@ -20,18 +20,29 @@ pub fn assign(
   tally_of: pure fn(RankerName, RankerName) -> Tally,
   stint_of: pure fn(RankerName) -> Stint,
 ) -> Ticket {
+  shared_query = Frozen.of(query)  // Its jobs and spares all share one copy of the text.
   assignments = shared_state.change(Workers, (pool, tx) => {
     now = Clock.monotonic()
     choices = pool.choose(active, baseline, now, tally_of)
-    given = choices.map(choice => pool.give_job(edit tx, choice, query, stint_of(choice.ranker)))
-    if choices is [only] { pool.give_spares(edit tx, only.ranker, query, now, timeout) }
+    given =
+      choices.map(choice => pool.give_job(edit tx, choice, shared_query, stint_of(choice.ranker)))
+    if choices is [only] {
+      pool.give_spares(edit tx, only.ranker, shared_query, now, timeout)
+    }
+
     given
   })
 
   Ticket { assignments }
 }
 
-fn Pool.give_job(edit self, edit tx: Tx, choice: Choice, query: Query, stint: Stint) -> Assignment {
+fn Pool.give_job(
+  edit self,
+  edit tx: Tx,
+  choice: Choice,
+  query: Frozen<Query>,
+  stint: Stint,
+) -> Assignment {
   Choice { ranker, worker } = choice
 
   // It goes to the back of the line, so that equals take turns.
@@ -41,8 +52,8 @@ fn Pool.give_job(edit self, edit tx: Tx, choice: Choice, query: Query, stint: St
 
   job = @next_job_id()
   @jobs.put(job, Job { worker, query, stint })
-  @workers.at_to_edit(worker).owed.push_back(job)
-  @workers.at_to_edit(worker).unsent.push_back(job)
+  @workers.at_to_edit(worker).held_jobs.push_back(job)
+  @workers.at_to_edit(worker).unsent_jobs.push_back(job)
   tx.wake_all(news_of(worker))
   Assignment { ranker, job }
 }
@@ -87,8 +98,8 @@ fn Pool.end_job(edit self, edit tx: Tx, job: JobId, progress: Progress) {
   @jobs.at_to_edit(job).progress = progress
   id = @jobs.at(job).worker
   edit worker = @workers.at_to_edit(id)
-  worker.owed.remove(job)
-  worker.unsent.remove(job)
+  worker.held_jobs.remove(job)
+  worker.unsent_jobs.remove(job)
   match progress {
     :answered(ranking) => worker.health.record_answer(ranking, @jobs.at(job).stint)
     :timed_out => worker.health.record_timeout(Clock.monotonic())

@@ -6,7 +6,9 @@ part of pool
 data Spare {
   job: JobId,
   deadline: MonotonicTime,
-  unsent: Frozen<Query>?,  // This is none once it has been written to the socket.
+
+  // This is none once it has been written to the socket, so an old spare doesn't keep its text.
+  unsent_query: Frozen<Query>?,
 }
 
 fn Worker.held_spare(self, now: MonotonicTime) -> JobId? {
@@ -19,31 +21,30 @@ fn Pool.give_spares(
   edit self,
   edit tx: Tx,
   ranker: RankerName,
-  query: Query,
+  query: Frozen<Query>,
   now: MonotonicTime,
   timeout: Duration,
 ) {
   // Spares give no search anything to wait for, and change nothing that workers are chosen by.
   claim identical(@jobs, old @jobs) and identical(@rankers, old @rankers)
   claim every id: WorkerId {
-    identical(@workers.get(id)?.owed, (old @workers).get(id)?.owed)
+    identical(@workers.get(id)?.held_jobs, (old @workers).get(id)?.held_jobs)
       and @workers.get(id)?.health == (old @workers).get(id)?.health
   }
 
-  unsent = Frozen.of(query)
   for worker in @rankers.at(ranker).filter(id => @workers.at(id).needs_spare(now)) {
     job = @next_job_id()
-    @workers.at_to_edit(worker).spare = Spare { job, deadline: now + timeout, unsent }
+    @workers.at_to_edit(worker).spare = Spare { job, deadline: now + timeout, unsent_query: query }
     tx.wake_all(news_of(worker))
   }
 }
 
 fn Worker.needs_spare(self, now: MonotonicTime) -> Bool {
-  @health.is_stalled() and not @holds_work(now)
+  @health.is_stalled() and not @holds_job_or_spare(now)
 }
 
-fn Worker.take_unsent_spare(edit self, now: MonotonicTime) -> (JobId, Query)? {
+fn Worker.take_unsent_spare(edit self, now: MonotonicTime) -> (JobId, Frozen<Query>)? {
   edit spare = @spare else return none
-  query = try spare.unsent.take()
+  query = try spare.unsent_query.take()
   (try @held_spare(now), query)
 }
