@@ -9,6 +9,7 @@ import shared_state { KeyQueue, SharedState, Table, Tx, Visitor }
 import tasks
 import ./health { Answering, Health, Stint }
 import ./matchmaking
+import ./search { Rivals }
 import ./tally { Tally }
 import ./terms { Query, RankerName, Ranking }
 

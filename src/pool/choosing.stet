@@ -60,11 +60,28 @@ fn Pool.choose(
         ranker => @has_worker(ranker, for_one, now),
         tally_of,
       )
-      for_left = if @has_worker(rivals.right, for_one, now) { for_each } else { for_one }
-      left = @next_worker(rivals.left, for_left, now)
-      for_right = if @workers.at(left.worker).meets(for_one, now) { for_each } else { for_one }
-      [left, @next_worker(rivals.right, for_right, now)]
+      @next_pair(rivals, for_one, for_each, now)
     }
+  }
+}
+
+// Each rival's next worker takes its turn, unless neither meets `for_one`, as when both are
+// stalled. Then one of them gives way to a worker of its ranker that does.
+fn Pool.next_pair(
+  self,
+  rivals: Rivals,
+  for_one: Standard,
+  for_each: Standard,
+  now: MonotonicTime,
+) -> List<Choice> {
+  left = @next_worker(rivals.left, for_each, now)
+  right = @next_worker(rivals.right, for_each, now)
+  if @workers.at(left.worker).meets(for_one, now) or @workers.at(right.worker).meets(for_one, now) {
+    [left, right]
+  } else if @has_worker(rivals.right, for_one, now) {
+    [left, @next_worker(rivals.right, for_one, now)]
+  } else {
+    [@next_worker(rivals.left, for_one, now), right]
   }
 }
 
