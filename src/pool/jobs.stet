@@ -1,8 +1,11 @@
 // A search's jobs, from when they're given out until they end.
 part of pool
 
-type Progress = waiting | answered(Ranking) | timed_out | abandoned
-data Job { worker: WorkerId, query: Frozen<Query>, stint: Stint, progress: Progress = :waiting }
+// A job is abandoned if its worker leaves, or its search is called off.
+type Ending = answered(Ranking) | timed_out | abandoned
+
+// `ending` is none while the worker holds the job.
+data Job { worker: WorkerId, query: Frozen<Query>, stint: Stint, ending: Ending? = none }
 
 pub data Assignment { ranker: RankerName, job: JobId }
 
@@ -67,43 +70,39 @@ fn Pool.next_job_id(edit self) -> JobId {
 
 // Returns none if the worker didn't answer in time, or left without answering.
 pub fn wait_for(job: JobId, timeout: Duration) -> Ranking? {
-  has_ended = end_of(job).wait_until(timeout, () => progress_of(job) is not :waiting)
+  has_ended = end_of(job).wait_until(timeout, () => ending_of(job) is not none)
 
   // If the search was called off, the worker didn't have its full time.
   if not has_ended and not tasks.is_canceled() {
-    shared_state.change(Workers, (pool, tx) => pool.give_up(edit tx, job, :timed_out))
+    shared_state.change(Workers, (pool, tx) => pool.end_job(edit tx, job, :timed_out))
   }
 
-  if progress_of(job) is :answered(ranking) { ranking } else { none }
+  if ending_of(job) is some(:answered(ranking)) { ranking } else { none }
 }
 
-fn progress_of(job: JobId) -> Progress {
-  shared_state.read(Workers, pool => pool.jobs.at(job).progress)
-}
+fn ending_of(job: JobId) -> Ending? { shared_state.read(Workers, pool => pool.jobs.at(job).ending) }
 
 fn withdraw(assignments: [Assignment]) {
   shared_state.change(Workers, (pool, tx) => {
     for Assignment { job, .. } in assignments {
-      pool.give_up(edit tx, job, :abandoned)
+      pool.end_job(edit tx, job, :abandoned)
       pool.jobs.remove(job)
     }
   })
 }
 
-fn Pool.give_up(edit self, edit tx: Tx, job: JobId, reason: Progress) {
-  if @jobs.get(job)?.progress is some(:waiting) { @end_job(edit tx, job, reason) }
-}
-
-fn Pool.end_job(edit self, edit tx: Tx, job: JobId, progress: Progress) {
-  @jobs.at_to_edit(job).progress = progress
+// A job ends only once, so this does nothing if it has already ended or been removed.
+fn Pool.end_job(edit self, edit tx: Tx, job: JobId, ending: Ending) {
+  if @jobs.get(job) is not some(Job { ending: none, .. }) { return }
+  @jobs.at_to_edit(job).ending = ending
   id = @jobs.at(job).worker
   edit worker = @workers.at_to_edit(id)
   worker.held_jobs.remove(job)
   worker.unsent_jobs.remove(job)
-  match progress {
+  match ending {
     :answered(ranking) => worker.health.record_answer(ranking, @jobs.at(job).stint)
     :timed_out => worker.health.record_timeout(Clock.monotonic())
-    :waiting | :abandoned => {}
+    :abandoned => {}
   }
 
   tx.wake_all(end_of(job))
