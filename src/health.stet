@@ -18,14 +18,16 @@ pub type Health {
   // Then it's the latest stint of any job in that run of good answers.
   pub readonly answering_in: Stint? = none,
 
-  timeouts_in_a_row: Size = 0,  // One that starts out stalled begins with a full count.
+  // It signed in soon after a crash, and hasn't answered anything in time since.
+  is_suspect: Bool = false,
+
+  timeouts_in_a_row: Size = 0,
   last_timeout: MonotonicTime = MonotonicTime.distant_past(),
 }
 
 // `last_crash` is when a connection of this worker's ranker last ended with a job or a spare held.
 pub fn Health.at_sign_in(last_crash: MonotonicTime?, now: MonotonicTime) -> Health {
-  follows_crash = last_crash is some(crash) and now < crash + wariness
-  Health { timeouts_in_a_row: if follows_crash { timeouts_to_stall } else { 0 } }
+  Health { is_suspect: last_crash is some(crash) and now < crash + wariness }
 }
 
 // This is only for an answer that came in time.
@@ -39,13 +41,18 @@ pub fn Health.record_answer(edit self, ranking: Ranking, stint: Stint) {
   }
 
   @answering_in = if ranking.is_empty() { none } else { max(stint, @answering_in else stint) }
-  @timeouts_in_a_row = 0
+  @end_stall()
 }
 
 // This too is only for an answer that came in time.
 pub fn Health.record_spare_answer(edit self) {
   claim not @is_stalled() and @answering_in == old @answering_in
 
+  @end_stall()
+}
+
+fn Health.end_stall(edit self) {
+  @is_suspect = false
   @timeouts_in_a_row = 0
 }
 
@@ -57,7 +64,7 @@ pub fn Health.record_timeout(edit self, now: MonotonicTime) {
   @last_timeout = now
 }
 
-pub fn Health.is_stalled(self) -> Bool { @timeouts_in_a_row >= timeouts_to_stall }
+pub fn Health.is_stalled(self) -> Bool { @is_suspect or @timeouts_in_a_row >= timeouts_to_stall }
 
 pub fn Health.is_passed_over(self, holds_job: Bool, now: MonotonicTime) -> Bool {
   @is_stalled() and (holds_job or now < @last_timeout + rest)
