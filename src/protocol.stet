@@ -1,5 +1,5 @@
-// The lines of the protocol, which README.md describes. Each parser returns none for a malformed
-// line.
+// The lines of the protocol, which README.md describes, apart from a bare `OK` and the refusals in
+// refusal.stet. Each parser returns none for a malformed line.
 import ./commands { Command }
 import ./pool { JobId }
 import ./state { Ranker }
@@ -78,6 +78,11 @@ pub fn parse_ranked(line: [u8]) -> Ranked? {
   for word in words[2..] { results.push(try ResultId.of(word)) }
 
   Ranked { job: JobId(try job.parse_digits(10)), ranking: try Ranking.of(results) }
+}
+
+// This is the line for a job, and for a spare.
+pub fn rank_line(job: JobId, query: Query) -> Text {
+  "RANK {Int(job)} {query.limit} {query.text}\n"
 }
 
 // A search that wasn't saved has no id.

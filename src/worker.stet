@@ -37,7 +37,7 @@ fn send_jobs_and_spares(socket: net.Conn, seat: Seat) {
   while news.wait_until(forever, () => seat.has_unsent_job_or_spare() or is_dismissed(seat)) {
     if is_dismissed(seat) { fail Refusal.retired }
     (job, query) = seat.take_unsent_job_or_spare() else continue
-    line = "RANK {Int(job)} {query.limit} {query.text}\n"
+    line = protocol.rank_line(job, query)
     match tasks.idle_write_timeout(write_timeout, () => Net.write(socket, line)) {
       :sent => {}
       :closed | :canceled => return  // Its last answers may still be there to read.
