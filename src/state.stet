@@ -1,4 +1,6 @@
-// The saved data, and the rules that every change to it has to follow.
+// The saved data, and the changes that can be made to it. state_rules.stet checks each change.
+part state_rules
+
 import error
 import server/rules
 import server/saved_state
@@ -58,159 +60,6 @@ pub type State {
 pub State is store.Tables
 
 pub const database = saved_state.Database<State>.new()
-
-pub State is saved_state.Stored {
-  // This runs after every change, and nothing is saved if a rule is broken.
-  fn rules(before: State, after: State, edit tx: saved_state.Tx) {
-    teams_are_fixed = after.rankers.all_changes(
-      before.rankers,
-      (_, earlier, later) => earlier is none or earlier?.team == later?.team,
-    )
-    kept_teams = tx.keeps_rule("a ranker stays with its team", teams_are_fixed)
-    proved require kept_teams
-
-    stints_follow_pauses = after.rankers.all_changes(
-      before.rankers,
-      (_, earlier, later) => match (earlier, later) {
-        (some(was), some(now)) => if was.is_paused and not now.is_paused {
-          now.stint > was.stint
-        } else {
-          now.stint == was.stint
-        }
-        else => true
-      },
-    )
-    kept_stints = tx.keeps_rule("a new stint begins just when a pause ends", stints_follow_pauses)
-    proved require kept_stints
-
-    clicks_are_kept = after.searches.all_changes(
-      before.searches,
-      (_, earlier, later) => match (earlier, later) {
-        (none, _) => true
-        (some(was), some(now)) =>
-          tx.now < was.closes_at and now.closes_at == was.closes_at and now.search.keeps(was.search)
-        (some(was), none) => was.closes_at <= tx.now
-      },
-    )
-    kept_clicks =
-      tx.keeps_rule("a search only gains clicks until its window closes", clicks_are_kept)
-    proved require kept_clicks
-
-    expected = tallies_after_closing(before, closed_outcomes(before, after))
-    is_tallied_once = expected.all(((name, rival), tally) => after.tally(name, rival) == tally)
-      and after.tallies.all_changes(before.tallies, (pair, _, _) => expected.has(pair))
-    tx.guard_rule("a search is tallied once, for its own rivals and verdict", is_tallied_once)
-
-    rivals_agree = after.tallies.all_changes(
-      before.tallies,
-      ((name, rival), _, _) => after.tally(name, rival) == after.tally(rival, name).reversed(),
-    )
-    tx.guard_rule("one ranker's wins are its rival's losses", rivals_agree)
-
-    baseline_is_active = if after.baseline is some(name) { after.is_active(name) } else { true }
-    tx.guard_rule("the baseline is never retired or paused", baseline_is_active)
-
-    retirements_are_fair = after.rankers.all_changes(
-      before.rankers,
-      (name, earlier, later) => match (earlier?.retired_by, later?.retired_by) {
-        (none, some(winner)) => after.tally(name, winner).is_clearly_losing()
-          and before.is_active(name)
-          and after.is_active(winner)
-        (some(_), none) => after.baseline == name
-        (was, now) => was == now
-      },
-    )
-    tx.guard_rule(
-      "only a clear loss to an active rival retires a ranker, until it becomes the baseline",
-      retirements_are_fair,
-    )
-
-    // No change breaks the last four rules, starting from a relay with no data.
-    if not tx.skips_proof {
-      proved require if before.has_mirrored_tallies() {
-        after.closes_nothing(before) or after.only_tallies(before)
-      }
-
-      proved require if before.has_mirrored_tallies() { after.has_mirrored_tallies() }
-      proved require if before.has_mirrored_tallies() { retirements_are_fair }
-      proved require if before.spares_baseline() { after.spares_baseline() }
-    }
-  }
-}
-
-// Each ranker's wins are its rival's losses, in every contest.
-spec fn State.has_mirrored_tallies(self) -> Bool {
-  every name: RankerName, rival: RankerName {
-    @tally(name, rival) == @tally(rival, name).reversed()
-  }
-}
-
-pub proof fn new_tallies_are_mirrored() { claim State {}.has_mirrored_tallies() }
-
-// The baseline, if there is one, is neither retired nor paused.
-spec fn State.spares_baseline(self) -> Bool {
-  name = @baseline else return true
-  @rankers.row(name) is some(ranker) and ranker.retired_by is none and not ranker.is_paused
-}
-
-spec fn State.closes_nothing(self, before: State) -> Bool {
-  identical(@tallies, before.tallies) and every search_id: Text {
-    if before.searches.row(search_id) is not none { @searches.row(search_id) is not none }
-  }
-}
-
-// Searches were only removed, and each count in each tally grew by those that it's a count of.
-spec fn State.only_tallies(self, before: State) -> Bool {
-  (every search_id: Text {
-    @searches.row(search_id) is none or @searches.row(search_id) == before.searches.row(search_id)
-  })
-    and every name: RankerName, rival: RankerName, verdict: Verdict {
-      @searches.sum_change(before.searches, open => share(open.search, name, rival, verdict))
-        == before.tally(name, rival).count_of(verdict) - @tally(name, rival).count_of(verdict)
-    }
-}
-
-// This is 1 if the search was between these two and has this verdict, with `name` on the left.
-spec fn share(search: Search, name: RankerName, rival: RankerName, verdict: Verdict) -> Int {
-  Outcome { rivals, verdict: own } = search.outcome() else return 0
-  mirrored: Verdict = if own is :won_by(side) { :won_by(side.other()) } else { own }
-  is_same = rivals.left == name and rivals.right == rival and verdict == own
-  is_swapped = rivals.left == rival and rivals.right == name and verdict == mirrored
-  if is_same or is_swapped { 1 } else { 0 }
-}
-
-// Returns the outcome of each search that counts, and that this change closed.
-fn closed_outcomes(before: State, after: State) -> List<Outcome> {
-  var outcomes = List<Outcome>()
-  _ = after.searches.all_changes(before.searches, (_, earlier, later) => {
-    if later is none and earlier?.search.outcome() is some(outcome) { outcomes.push(outcome) }
-    true
-  })
-
-  outcomes
-}
-
-// Works out what these outcomes make of their rivals' tallies. It doesn't share that work with
-// `close_search`, which it checks.
-fn tallies_after_closing(
-  before: State,
-  outcomes: [Outcome],
-) -> Map<(RankerName, RankerName), Tally> {
-  var tallies = Map<(RankerName, RankerName), Tally>()
-  for Outcome { rivals, verdict } in outcomes {
-    for side in Side.all {
-      pair = if side is :left { (rivals.left, rivals.right) } else { (rivals.right, rivals.left) }
-      edit tally = tallies.get_or_insert(pair, before.tallies.get(pair) else Tally {})
-      match verdict {
-        :won_by(winner) => if winner == side { tally.wins += 1 } else { tally.losses += 1 }
-        :tied => tally.ties += 1
-        :unclicked => tally.unclicked += 1
-      }
-    }
-  }
-
-  tallies
-}
 
 // Makes one change, and waits until it's on disk. After `:try_later` it may or may not be.
 pub fn save<T: Copy + Owned>(apply: saved_state.Edit<State, T, Refusal>) -> T {
