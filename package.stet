@@ -9,7 +9,7 @@ limits src/main.stet
   // Who picked what shows only in a search's outcome, which goes to the tallies, and those are
   // sent only to engineers.
   only src/search may use src/draft.interleave
-  only src/search may use src/search.Search.new
+  only src/search may use src/search.Search.with_coins
   only src/state may use src/search.Search.outcome
   only src/state may use src/search.Search.keeps
   only src/engineer may use src/protocol.contest_row

@@ -68,27 +68,29 @@ fn save_click(search_id: Str, id: ResultId) {
 fn run_search(query: Query, pin: ResultId?, timing: Timing) -> Text {
   // The reply is the id and the list, and nothing else.
   claim if succeeds {
-    any Search.draw returned search {
+    any Search.with_random_coins returned search {
       any open_for_clicks returned search_id {
         result == protocol.results_line(search_id, search.results())
       }
     }
   }
 
-  // That list is drawn once, from the pin and what the rankers answered.
-  claim Search.draw.calls.size <= 1
-  claim before Search.draw(drafted, limit, pinned) {
-    limit == query.limit and pinned == pin and last ask_rankers returned given and drafted == given
+  // That list is built once, from the pin and what the rankers answered.
+  claim Search.with_random_coins.calls.size <= 1
+  claim before Search.with_random_coins(used, limit, pinned) {
+    limit == query.limit and pinned == pin and last ask_rankers returned given and used == given
   }
 
-  // The search that takes the clicks is the one that was drawn.
+  // The search that takes the clicks is the one that was built.
   claim before open_for_clicks(opened, window) {
-    window == timing.click_window and last Search.draw returned drawn and identical(opened, drawn)
+    window == timing.click_window
+      and last Search.with_random_coins returned built
+      and identical(opened, built)
   }
 
   answers = ask_rankers(query, timing.ranker_timeout)
   record_timeouts(answers.timed_out())
-  search = Search.draw(answers, query.limit, pin)
+  search = Search.with_random_coins(answers, query.limit, pin)
   protocol.results_line(open_for_clicks(search, timing.click_window), search.results())
 }
 

@@ -5,7 +5,7 @@ import ./terms { Query }
 
 // Opens a search in which "new" beats "old".
 fn open_win() {
-  var search = Search.draw(:rivals(answer("old", "a b"), answer("new", "x y")), 2)
+  var search = Search.with_random_coins(:rivals(answer("old", "a b"), answer("new", "x y")), 2)
   search.click("x")
   state.save((saved, tx) => saved.open_search(tx.new_id(), search, tx.now + 1m))
 }

@@ -79,8 +79,16 @@ pub type Search {
 
 pub Search is store.Row
 
+// ## Building a search
+//
+// Each step settles one thing, and calls the next:
+// - `with_random_coins` tosses the coins
+// - `with_coins` puts any pin first
+// - `without_pin` has two rankings take turns, or leaves a single one to `from_one_ranking`
+// - `from_picks` makes the record, with nothing clicked
+
 // How many rankers answered in time.
-spec fn in_time(answers: Answers) -> Int {
+spec fn count_in_time(answers: Answers) -> Int {
   match answers {
     :alone(only) => if only.ranking is none { 0 } else { 1 }
     :rivals(left, right) => [left, right].count(answer => answer.ranking is not none)
@@ -95,10 +103,11 @@ spec fn first_ranking(answers: Answers) -> Ranking? {
 }
 
 // Tosses the coins and builds the list. It can't wait or log, so it gives no coin away by that.
-pub fn Search.draw(answers: Answers, limit: Limit, pin: ResultId? = none) -> Search uses Random {
+pub fn Search.with_random_coins(answers: Answers, limit: Limit, pin: ResultId? = none) -> Search
+    uses Random {
   // The list is built from these answers, and from coins that were tossed for this search.
-  claim before Search.new(drafted, coins, size, pinned) {
-    drafted == answers
+  claim before Search.with_coins(given, coins, size, pinned) {
+    given == answers
       and size == limit
       and pinned == pin
       and last toss_coins returned tossed
@@ -106,10 +115,10 @@ pub fn Search.draw(answers: Answers, limit: Limit, pin: ResultId? = none) -> Sea
   }
 
   claim if succeeds {
-    last Search.new returned search and identical(result, search)
+    last Search.with_coins returned search and identical(result, search)
   }
 
-  Search(answers, toss_coins(limit.ceil_div(2)), limit, pin)
+  Search.with_coins(answers, toss_coins(limit.ceil_div(2)), limit, pin)
 }
 
 // These have to be unpredictable, since a caller who knew them would know who picked what.
@@ -123,12 +132,20 @@ fn toss_coins(rounds: Size) -> List<Side> {
 }
 
 // `coins` has the winner of each round's toss.
-pub fn Search.new(answers: Answers, coins: [Side], limit: Limit, pin: ResultId? = none) -> Search {
+pub fn Search.with_coins(
+  answers: Answers,
+  coins: [Side],
+  limit: Limit,
+  pin: ResultId? = none,
+) -> Search {
   require limit <= 2 * coins.size
 
   // A pin has no say in whether there's a list, or in whom it counts for.
-  claim succeeds == (in_time(answers) > 0)
-  claim if succeeds { (result.outcome() is not none) == (in_time(answers) == 2) }
+  claim succeeds == (count_in_time(answers) > 0)
+  claim if succeeds {
+    (result.outcome() is not none) == (count_in_time(answers) == 2)
+  }
+
   claim if succeeds and result.outcome() is some(outcome) and answers is :rivals(left, right) {
     outcome.rivals == Rivals { left: left.ranker, right: right.ranker }
   }
@@ -137,21 +154,21 @@ pub fn Search.new(answers: Answers, coins: [Side], limit: Limit, pin: ResultId? 
   claim if succeeds and pin is not none { result.results().first() == pin }
   claim if succeeds { result.results().size <= limit }
 
-  // Below it is a search of the other results, so `drafted`'s claims hold there.
+  // Below it is a search of the other results, so `without_pin`'s claims hold there.
   claim if succeeds {
     if pin is some(id) {
       result.pin == Pin { id, is_clicked: false }
-        and result.has_draft_of(Search.drafted(answers.without(id), coins, limit - 1))
+        and result.has_draft_of(Search.without_pin(answers.without(id), coins, limit - 1))
     } else {
-      result.pin is none and result.has_draft_of(Search.drafted(answers, coins, limit))
+      result.pin is none and result.has_draft_of(Search.without_pin(answers, coins, limit))
     }
   }
 
-  id = pin else return Search.drafted(answers, coins, limit)
+  id = pin else return Search.without_pin(answers, coins, limit)
 
   // A ranker may have returned the pinned result too. It can't pick that, so it's left out before
   // the credited places are counted.
-  below = Search.drafted(answers.without(id), coins, limit - 1)
+  below = Search.without_pin(answers.without(id), coins, limit - 1)
   Search { ..below, pin: Pin { id, is_clicked: false } }
 }
 
@@ -159,14 +176,17 @@ spec fn Search.has_draft_of(self, other: Search) -> Bool {
   @picks == other.picks and @clicked == other.clicked and @credited_places == other.credited_places
 }
 
-fn Search.drafted(answers: Answers, coins: [Side], limit: Size) -> Search {
+fn Search.without_pin(answers: Answers, coins: [Side], limit: Size) -> Search {
   require limit <= 2 * coins.size
 
   // One answer is enough for a list.
-  claim succeeds == (in_time(answers) > 0)
+  claim succeeds == (count_in_time(answers) > 0)
 
   // A search counts only if both rankers answered in time, and then it counts for those two.
-  claim if succeeds { (result.outcome() is not none) == (in_time(answers) == 2) }
+  claim if succeeds {
+    (result.outcome() is not none) == (count_in_time(answers) == 2)
+  }
+
   claim if succeeds and result.outcome() is some(outcome) and answers is :rivals(left, right) {
     outcome.rivals == Rivals { left: left.ranker, right: right.ranker }
   }
@@ -182,41 +202,43 @@ fn Search.drafted(answers: Answers, coins: [Side], limit: Size) -> Search {
   }
 
   // With one ranking, the list is that ranker's own.
-  claim if succeeds and in_time(answers) == 1 and first_ranking(answers) is some(only) {
+  claim if succeeds and count_in_time(answers) == 1 and first_ranking(answers) is some(only) {
     result.picks == draft.interleave(only, [], coins, limit)
   }
 
   // Nobody starts with credit, and a ranker can earn it only by a result that it returned.
   claim if succeeds { not result.clicked.has(true) }
-  claim if succeeds and in_time(answers) == 2 and answers is :rivals(left, right) {
+  claim if succeeds and count_in_time(answers) == 2 and answers is :rivals(left, right) {
     every pick in result.picks {
       (if pick.side is :left { left } else { right }).ranking is some(own) and own.has(pick.id)
     }
   }
 
   match answers {
-    :alone(only) => Search.uncontested(only.ranking, coins, limit)
+    :alone(only) => Search.from_one_ranking(only.ranking, coins, limit)
     :rivals(left, right) => match (left.ranking, right.ranking) {
-      (some(left_ranking), some(right_ranking)) => Search.unclicked(
+      (some(left_ranking), some(right_ranking)) => Search.from_picks(
         draft.interleave(left_ranking, right_ranking, coins, limit),
         Rivals { left: left.ranker, right: right.ranker },
         draft.fair_places(left_ranking, right_ranking),
       )
-      else => Search.uncontested(left.ranking else right.ranking, coins, limit)
+      else => Search.from_one_ranking(left.ranking else right.ranking, coins, limit)
     }
   }
 }
 
-fn Search.uncontested(ranking: Ranking?, coins: [Side], limit: Limit) -> Search {
+fn Search.from_one_ranking(ranking: Ranking?, coins: [Side], limit: Limit) -> Search {
   results = ranking else fail Refusal.timed_out
-  Search.unclicked(draft.interleave(results, [], coins, limit), none, 0)
+  Search.from_picks(draft.interleave(results, [], coins, limit), none, 0)
 }
 
-fn Search.unclicked(take picks: List<Pick>, rivals: Rivals?, credited_places: Size) -> Search {
+fn Search.from_picks(take picks: List<Pick>, rivals: Rivals?, credited_places: Size) -> Search {
   proved require draft.has_no_repeats(picks)
 
   Search { clicked: List.filled(picks.size, false), picks, rivals, credited_places }
 }
+
+// ## The list and its clicks
 
 // The list, as the caller sees it.
 pub fn Search.results(self) -> List<ResultId> {
@@ -291,6 +313,8 @@ pub fn Search.keeps(self, earlier: Search) -> Bool {
     and every at, was_clicked in earlier.clicked { @clicked[at] or not was_clicked }
 }
 
+// ## Who won
+
 // Returns none if the search counts for nobody.
 pub fn Search.outcome(self) -> Outcome? {
   claim result?.rivals == @rivals
@@ -352,9 +376,9 @@ pub proof fn position_favors_neither(
   turned: Search,
   side: Side,
 ) {
-  require limit <= 2 * coins.size and in_time(answers) == 2
-  require one.keeps(Search(answers, coins, limit, pin))
-  require turned.keeps(Search(answers, coins.map(coin => coin.other()), limit, pin))
+  require limit <= 2 * coins.size and count_in_time(answers) == 2
+  require one.keeps(Search.with_coins(answers, coins, limit, pin))
+  require turned.keeps(Search.with_coins(answers, coins.map(coin => coin.other()), limit, pin))
   require every at in 0..min(one.picks.size, turned.picks.size) {
     one.clicked[at] == turned.clicked[at]
   }

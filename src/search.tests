@@ -1,6 +1,6 @@
 import ./helpers/samples { answer, ranking, silence }
 
-fn search_of(answers: Answers) -> Search { Search(answers, [:left, :right], 4) }
+fn search_of(answers: Answers) -> Search { Search.with_coins(answers, [:left, :right], 4) }
 
 // In this search, the left ranker picks a and b, and the right one x and y.
 fn verdict_after(clicks: Str) -> Verdict? {
@@ -59,7 +59,7 @@ test "an empty answer isn't a timeout" {
 
 test "whichever way the coin falls, one result against two credits just the first place" {
   coin = each(Side.all)
-  var search = Search(:rivals(answer("old", "a"), answer("new", "p q")), [coin, coin], 3)
+  var search = Search.with_coins(:rivals(answer("old", "a"), answer("new", "p q")), [coin, coin], 3)
   for id in search.results()[1..] { search.click(id) }
   expect search.outcome()?.verdict == :tied
 
@@ -75,7 +75,12 @@ test "with no answer, there's no list" {
 // ## Pins
 
 fn pinned(left: Str, right: Str, limit: Limit = 5) -> Search {
-  Search(:rivals(answer("old", left), answer("new", right)), [:left, :right, :left], limit, "sale")
+  Search.with_coins(
+    :rivals(answer("old", left), answer("new", right)),
+    [:left, :right, :left],
+    limit,
+    "sale",
+  )
 }
 
 fn Search.verdict_with(take self, clicks: Str) -> Verdict? {
@@ -112,7 +117,7 @@ test "a ranker that returns the pinned result gets no pick, place or credit for 
 test "a ranker that answers alone doesn't repeat the pinned result" {
   only = answer("old", "p sale q r")
   answers = each(Answers.alone(only), Answers.rivals(silence("new"), only))
-  search = Search(answers, [:left, :right], 3, "sale")
+  search = Search.with_coins(answers, [:left, :right], 3, "sale")
   expect search.results() == ranking("sale p q") and search.verdict_with("sale") is none
 }
 
@@ -135,7 +140,7 @@ test "if people click by position alone, each ranker wins on as many of the coin
   pin = pinned_id.map(id => ResultId("{id}"))
   verdicts = List.filled_by(16, tosses => {
     coins = List.filled_by(4, round => Side.all[(tosses >> round) & 1])
-    var search = Search(answers, coins, limit, pin)
+    var search = Search.with_coins(answers, coins, limit, pin)
     for at, id in search.results() {
       if is_clicked[at] { search.click(id) }
     }

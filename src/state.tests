@@ -28,11 +28,11 @@ fn never_paused(names: [RankerName]) -> List<Answering> {
 }
 
 fn sample_search() -> Search {
-  Search(:rivals(answer("a", "x y"), answer("b", "y x")), [:left], 2)
+  Search.with_coins(:rivals(answer("a", "x y"), answer("b", "y x")), [:left], 2)
 }
 
 fn pinned_search() -> Search {
-  Search(:rivals(answer("a", "x y"), answer("b", "y x")), [:left, :left], 3, "sale")
+  Search.with_coins(:rivals(answer("a", "x y"), answer("b", "y x")), [:left, :left], 3, "sale")
 }
 
 test "a search stops taking clicks just as it falls due, whatever order the windows close in" {

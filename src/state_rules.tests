@@ -16,10 +16,10 @@ fn is_allowed(now: Moment = noon, make_edit: fn(edit State)) -> Bool {
   before.open_search("won", sample_search(), noon)
   before.open_search(
     "lost",
-    Search(:rivals(answer("a", "y x"), answer("c", "x y")), [:left], 2),
+    Search.with_coins(:rivals(answer("a", "y x"), answer("c", "x y")), [:left], 2),
     noon,
   )
-  before.open_search("alone", Search(:alone(answer("a", "x")), [:left], 2), noon)
+  before.open_search("alone", Search.with_coins(:alone(answer("a", "x")), [:left], 2), noon)
   for search_id in ["won", "lost", "alone"] { before.click(search_id, "x", noon - 1s) }
   before.open_search("pinned", pinned_search(), noon)
   before.click("pinned", "sale", noon - 1s)
@@ -99,9 +99,9 @@ test "an open search can't lose a click, or change its pin, pickers, rivals, cre
     ("won", sample_search(), noon),
     ("pinned", pinned_search(), noon),
     ("s", pinned_search(), noon),
-    ("s", Search(:rivals(a, b), [:right], 2), noon),
-    ("s", Search(:rivals(a, c), [:left], 2), noon),
-    ("s", Search(:rivals(answer("a", "x"), b), [:left], 2), noon),
+    ("s", Search.with_coins(:rivals(a, b), [:right], 2), noon),
+    ("s", Search.with_coins(:rivals(a, c), [:left], 2), noon),
+    ("s", Search.with_coins(:rivals(answer("a", "x"), b), [:left], 2), noon),
     ("s", sample_search(), noon + 1s),
   )
   (search_id, search, closes_at) = reopened
