@@ -140,8 +140,10 @@ pub fn Search.with_coins(
 ) -> Search {
   require limit <= 2 * coins.size
 
-  // A pin has no say in whether there's a list, or in whom it counts for.
+  // One answer is enough for a list.
   claim succeeds == (count_in_time(answers) > 0)
+
+  // A search counts only if both rankers answered in time, and then it counts for those two.
   claim if succeeds {
     (result.outcome() is not none) == (count_in_time(answers) == 2)
   }
@@ -178,18 +180,6 @@ spec fn Search.has_draft_of(self, other: Search) -> Bool {
 
 fn Search.without_pin(answers: Answers, coins: [Side], limit: Size) -> Search {
   require limit <= 2 * coins.size
-
-  // One answer is enough for a list.
-  claim succeeds == (count_in_time(answers) > 0)
-
-  // A search counts only if both rankers answered in time, and then it counts for those two.
-  claim if succeeds {
-    (result.outcome() is not none) == (count_in_time(answers) == 2)
-  }
-
-  claim if succeeds and result.outcome() is some(outcome) and answers is :rivals(left, right) {
-    outcome.rivals == Rivals { left: left.ranker, right: right.ranker }
-  }
 
   // Two rankings are always drafted, so `interleave`'s claims hold of the list. It has a credited
   // place for each different result of the ranker that has fewer.
@@ -319,8 +309,8 @@ pub fn Search.keeps(self, earlier: Search) -> Bool {
 pub fn Search.outcome(self) -> Outcome? {
   claim result?.rivals == @rivals
 
-  // The ranker with more of its picks clicked in the credited places wins. Equal numbers tie,
-  // unless nothing in the whole list was clicked.
+  // The ranker with more of its picks clicked in the credited places wins, so nobody wins without
+  // such a click. Equal numbers tie, unless nothing in the whole list was clicked.
   spec has_click = @clicked.has(true) or @pin?.is_clicked == true
   claim if result is some(outcome) {
     match outcome.verdict {
@@ -340,13 +330,6 @@ spec fn Search.clicked_picks(self, side: Side) -> Int {
 }
 
 fn Search.verdict(self) -> Verdict {
-  // Nobody wins without a click on a pick of their own, in a credited place.
-  claim if result is :won_by(winner) {
-    any at, pick in @picks {
-      at < @credited_places and pick.side == winner and @clicked[at]
-    }
-  }
-
   (left, right) = (@credit(:left), @credit(:right))
   if left > right { return :won_by(:left) }
   if right > left { return :won_by(:right) }
